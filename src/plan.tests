@@ -1,0 +1,41 @@
+const demo: Str = embed "../demo/skid.json"
+
+test "the demo's plan is read" {
+  plan = parse(demo)
+  expect plan.pumps.map(pump => pump.name) == ["acid", "hypo", "alum", "trim"]
+  expect plan.pumps[1].stroke_ul == 400 and plan.pumps[1].target_ul == 4000
+  expect plan.pumps[2].stroke_ms == 200ms and plan.heartbeat_ms == 250ms
+  expect plan.table().forbids("hypochlorite", "acid")
+  expect not plan.table().forbids("coagulant", "acid")
+}
+
+test "a misspelling can't get a pump past the table" {
+  expect parse(
+    demo.replace(`"chemical": "acid"`, `"chemical": "acd"`)
+  ) fails Mistake.unknown_chemical("acd")
+  expect parse(demo.replace(`[["acid", `, `[["acd", `)) fails Mistake.unknown_chemical("acd")
+  expect parse(demo.replace(`"hypochlorite"]]`, `"hypo"]]`)) fails Mistake.unknown_chemical("hypo")
+  expect parse(demo.replace(`"header": "outlet"`, `"header": "out"`)) fails Mistake.unknown_header(
+    "out"
+  )
+  expect parse(demo.replace("incompatible", "incompatable")) fails json.Error { .. }
+  expect parse(`{"headers": [], "chemicals": [], "pumps": []}`) fails json.Error { .. }
+}
+
+test "a plan that contradicts itself is refused" {
+  expect parse(demo.replace(`"trim"`, `"hypo"`)) fails Mistake.repeated_pump("hypo")
+  expect parse(demo.replace(`"hypochlorite"]]`, `"acid"]]`)) fails Mistake.forbids_itself("acid")
+}
+
+test "names and numbers are checked" {
+  (good, bad) = each(
+    (`"trim"`, `"../trim"`),
+    (`"trim"`, `"Trim"`),
+    (`"trim"`, `""`),
+    (`"stroke_ul": 250`, `"stroke_ul": 0`),
+    (`"stroke_ul": 250`, `"stroke_ul": 2.5`),
+    (`"stroke_ms": 200`, `"stroke_ms": 0`),
+    (`"target_ul": 5000`, `"target_ul": -1`),
+  )
+  expect parse(demo.replace(good, bad)) fails json.Error { .. }
+}
