@@ -1,0 +1,131 @@
+// What the supervisor knows of one pump, which is what it has commanded and what was acknowledged.
+import ./plan { PumpPlan }
+import ./protocol { Ack, Command }
+
+// `awaited` is the command that the driver has yet to acknowledge.
+pub table Phase | awaited: Command? {
+  unattended    | none  // Its driver is hung, dead or not yet started.
+  unchecked     | none  // It has a fresh driver, which hasn't been told to stop it yet.
+  stopping      | :stop
+  stopped       | none
+  starting      | :start
+  feeding       | none
+  stroking      | :stroke
+}
+
+pub type Pump {
+  pub readonly plan: PumpPlan,
+  pub readonly target_ul: Size,
+  pub readonly phase: Phase = :unattended,
+  // True from a start command until a stop is acknowledged, whatever becomes of the driver.
+  pub readonly is_enabled: Bool = false,
+  // The pump's own stroke counter, as of the latest acknowledgement.
+  pub readonly counter: Size? = none,
+  // The strokes that have been acknowledged in this run.
+  pub readonly strokes: Size = 0,
+}
+  claim if @phase is :stopped { not @is_enabled }
+  claim if @phase is :starting | :feeding | :stroking { @is_enabled }
+  claim @strokes <= (@counter else 0)
+  claim if @counter is none { @phase is :unattended | :unchecked | :stopping }
+
+  // Only an acknowledgement clears a pump, or changes its dose.
+  claim every method except [acknowledge] {
+    if (old self).counts_as_feeding() { @counts_as_feeding() }
+  }
+
+  claim every method except [acknowledge] {
+    (if old @is_enabled { @is_enabled }) and @strokes == old @strokes and @counter == old @counter
+  }
+
+  // Without a driver, the only way on is to get a fresh one.
+  claim every method {
+    if old @phase == :unattended { @phase is :unattended | :unchecked }
+  }
+
+  claim every method { identical(@plan, old @plan) }
+
+// An earlier run may have left the pump on, so it begins as one whose driver is lost.
+pub fn Pump.new(plan: PumpPlan) -> Pump {
+  claim result.counts_as_feeding() and not result.is_enabled and result.strokes == 0
+
+  Pump { plan, target_ul: plan.target_ul }
+}
+
+pub fn Pump.counts_as_feeding(self) -> Bool {
+  claim result == (@phase != :stopped)
+
+  @phase is not :stopped
+}
+
+pub fn Pump.dosed_ul(self) -> i128 {
+  claim result == @strokes * @plan.stroke_ul
+
+  i128(@strokes) * i128(@plan.stroke_ul)
+}
+
+// Whether another whole stroke fits within the target.
+pub fn Pump.needs_stroke(self) -> Bool {
+  claim result == ((@strokes + 1) * @plan.stroke_ul <= @target_ul)
+
+  @dosed_ul() + i128(@plan.stroke_ul) <= i128(@target_ul)
+}
+
+pub fn Pump.set_target(edit self, target_ul: Size) { @target_ul = target_ul }
+
+pub fn Pump.lose_driver(edit self) {
+  claim @phase == :unattended and @counts_as_feeding()
+
+  @phase = :unattended
+}
+
+pub fn Pump.attach_driver(edit self) {
+  require @phase == :unattended
+
+  @phase = :unchecked
+}
+
+// Notes that the command is being sent to the driver.
+pub fn Pump.issue(edit self, command: Command) {
+  require match command {
+    :start => @phase is :stopped
+    :stroke => @phase is :feeding
+    :stop => @phase is :unchecked | :feeding
+  }
+
+  claim @phase.awaited == command
+
+  @phase = match command {
+    :start => :starting
+    :stroke => :stroking
+    :stop => :stopping
+  }
+
+  if command is :start { @is_enabled = true }
+}
+
+// Returns false, and changes nothing, unless the driver owed this acknowledgement and its counter
+// is believable. The dose follows the counter, so a stroke that a lost driver made and never
+// reported is acknowledged by the next driver's stop.
+pub fn Pump.acknowledge(edit self, ack: Ack) -> Bool {
+  claim if result { (old @phase).awaited == ack.command } else { identical(self, old self) }
+  claim if (old @phase).awaited == ack.command and ack.counter > (old @counter else -1) { result }
+  claim if result {
+    @counter == ack.counter
+      and @strokes == old @strokes + ack.counter - (old @counter else ack.counter)
+  }
+
+  claim @strokes >= old @strokes
+  claim if result { (ack.command == :stop) == not @counts_as_feeding() }
+  claim if @is_enabled { old @is_enabled }
+
+  if @phase.awaited != ack.command { return false }
+  new_strokes = ack.counter - (@counter else ack.counter)
+  if new_strokes < 0 or (ack.command is :stroke and new_strokes == 0) { return false }
+
+  @strokes += new_strokes
+  @counter = ack.counter
+  @is_enabled = ack.command is not :stop
+  @phase = if @is_enabled { :feeding } else { :stopped }
+  true
+}
