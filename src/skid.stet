@@ -1,0 +1,143 @@
+// All the pumps of a skid, and the choice of each one's next command. A pump is known by its
+// position in the plan.
+import ./interlock { Header, Table }
+import ./plan { Plan }
+import ./protocol { Ack, Command }
+import ./pump { Pump }
+
+pub type Skid { pub readonly incompatible: Table, pub readonly pumps: List<Pump> }
+  // Two incompatible chemicals are never both enabled on one header.
+  claim every a in 0..@pumps.size {
+    every b in 0..@pumps.size {
+      if a != b and clash(@incompatible, @pumps[a], @pumps[b]) {
+        not (@pumps[a].is_enabled and @pumps[b].is_enabled)
+      }
+    }
+  }
+
+  claim every method {
+    @incompatible == old @incompatible and @pumps.size == old @pumps.size
+  }
+
+  // Only an acknowledgement clears a pump, or changes its dose.
+  claim every method except [acknowledge] {
+    every index, was in old @pumps {
+      (if was.phase != :stopped { @pumps[index].phase != :stopped })
+        and (if was.is_enabled { @pumps[index].is_enabled })
+        and @pumps[index].strokes == was.strokes
+    }
+  }
+
+spec fn clash(incompatible: Table, a: Pump, b: Pump) -> Bool {
+  a.plan.header == b.plan.header and incompatible.forbids(a.plan.chemical, b.plan.chemical)
+}
+
+// Every other pump that clashes with this one has been confirmed stopped.
+spec fn is_clear(skid: Skid, index: Int) -> Bool {
+  every other in 0..skid.pumps.size {
+    if clash(skid.incompatible, skid.pumps[index], skid.pumps[other]) {
+      skid.pumps[other].phase == :stopped
+    }
+  }
+}
+
+pub fn Skid.new(plan: Plan) -> Skid {
+  claim every pump in result.pumps { pump.phase == :unattended }
+
+  Skid { incompatible: plan.table(), pumps: plan.pumps.map(each => Pump.new(each)) }
+}
+
+fn Skid.header(self, name: Str) -> Header {
+  claim every pump in @pumps {
+    if pump.plan.header == name and pump.phase != :stopped {
+      result.feeding.has(pump.plan.chemical)
+    }
+  }
+
+  claim every chemical in result.feeding {
+    any pump in @pumps {
+      pump.plan.header == name and pump.phase != :stopped and pump.plan.chemical == chemical
+    }
+  }
+
+  var feeding = List<Text>()
+  for pump in @pumps {
+    if pump.plan.header == name and pump.counts_as_feeding() { feeding.push(pump.plan.chemical) }
+  }
+
+  Header { feeding }
+}
+
+// Decides whether this pump may feed its header as things stand.
+pub fn Skid.request_feed(self, index: Size) -> interlock.Decision {
+  require index < @pumps.size
+  claim (result is :granted) == is_clear(self, index)
+
+  wanted = @pumps[index].plan
+  interlock.decide(wanted.chemical, @header(wanted.header), @incompatible)
+}
+
+fn Skid.should_feed(self, index: Size) -> Bool {
+  require index < @pumps.size
+
+  @pumps[index].needs_stroke() and @request_feed(index) is :granted
+}
+
+// Returns the command to send to this pump's driver now, if any, and takes it as sent. A running
+// feed has to be granted again before each stroke, since a pump that clashes with it may have lost
+// its driver.
+pub fn Skid.next_command(edit self, index: Size, is_stroke_due: Bool) -> Command? {
+  require index < @pumps.size
+  spec was = (old @pumps)[index]
+  spec may_feed =
+    is_clear(old self, index) and (was.strokes + 1) * was.plan.stroke_ul <= was.target_ul
+
+  claim (result == :start) == (was.phase == :stopped and may_feed)
+  claim (result == :stroke) == (was.phase == :feeding and may_feed and is_stroke_due)
+  claim (result == :stop) == (was.phase == :unchecked or (was.phase == :feeding and not may_feed))
+  claim if result == :start { @pumps[index].is_enabled }
+
+  command: Command = match @pumps[index].phase {
+    :unchecked => :stop
+    :stopped => if @should_feed(index) { :start } else { return none }
+    :feeding => if not @should_feed(index) {
+      :stop
+    } else if is_stroke_due {
+      :stroke
+    } else {
+      return none
+    }
+    :unattended | :starting | :stroking | :stopping => return none
+  }
+
+  @pumps[index].issue(command)
+  command
+}
+
+pub fn Skid.acknowledge(edit self, index: Size, ack: Ack) -> Bool {
+  require index < @pumps.size
+  claim every other, was in old @pumps {
+    if other != index { identical(@pumps[other], was) }
+  }
+
+  @pumps[index].acknowledge(ack)
+}
+
+pub fn Skid.lose_driver(edit self, index: Size) {
+  require index < @pumps.size
+  claim @pumps[index].phase == :unattended
+
+  @pumps[index].lose_driver()
+}
+
+pub fn Skid.attach_driver(edit self, index: Size) {
+  require index < @pumps.size and @pumps[index].phase == :unattended
+
+  @pumps[index].attach_driver()
+}
+
+pub fn Skid.set_target(edit self, index: Size, target_ul: Size) {
+  require index < @pumps.size
+
+  @pumps[index].set_target(target_ul)
+}
