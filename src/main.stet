@@ -1,11 +1,16 @@
+// skid run FOLDER
 // skid driver DEVICE [--heartbeat TIME]
 import cli
 import io
+import logging
 import sockets
 import ./driver
+import ./plan
+import ./supervisor
 
 // Supervises the metering pumps of a dosing skid.
-type Skid =
+type Invocation =
+  | run(folder: cli.File)                    // dose as FOLDER/skid.json says
   | driver(device: cli.File, DriverOptions)  // drive one pump, as the supervisor has it do
 
 data DriverOptions {
@@ -14,8 +19,23 @@ data DriverOptions {
 
 type Heartbeat = Duration where it > 0s
 
-Skid is cli.Cli
+Invocation is cli.Cli
 DriverOptions is cli.Cli { heartbeat as "--heartbeat TIME" }
+
+fn supervise(folder: Path) -> u8 {
+  source = io.read("{folder}/skid.json") catch e { return io.report(2, "skid: {e}") }
+  wanted = plan.parse(source) catch e { return io.report(2, "skid: skid.json: {e}") }
+  _lock = io.lock("{folder}/lock", 0s) catch e {
+    if e.reason is :busy {
+      return io.report(2, "skid: another supervisor is running this skid")
+    }
+
+    return io.report(2, "skid: {e}")
+  }
+
+  with Log = logging.JsonLogger.new() { _ = supervisor.run(wanted, "{folder}/pumps") }
+  0
+}
 
 fn drive(device: Path, heartbeat: Duration) -> u8 {
   (exit_code, _) = sockets.until_signal([:int, :term, :hup], 5s, () => {
@@ -27,8 +47,9 @@ fn drive(device: Path, heartbeat: Duration) -> u8 {
 }
 
 fn main() -> u8 {
-  command = cli.read<Skid>("skid") catch e { return cli.report(e) }
+  command = cli.read<Invocation>("skid") catch e { return cli.report(e) }
   match command {
+    :run(folder) => supervise(folder.path())
     :driver(device, options) => drive(device.path(), options.heartbeat)
   }
 }

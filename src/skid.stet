@@ -141,3 +141,8 @@ pub fn Skid.set_target(edit self, index: Size, target_ul: Size) {
 
   @pumps[index].set_target(target_ul)
 }
+
+// Whether every pump is confirmed stopped, with nothing left to dose.
+pub fn Skid.is_done(self) -> Bool {
+  @pumps.all(pump => not pump.counts_as_feeding() and not pump.needs_stroke())
+}

@@ -1,0 +1,53 @@
+// The log of what passes between the supervisor and its drivers. Every entry names its pump.
+import exec
+import logging
+import ./protocol { Ack, Command }
+import ./pump { Pump }
+
+pub fn command(pump: Pump, sent: Command) {
+  write(:info, "command", pump, [("command", "{sent.name}")])
+}
+
+pub fn ack(pump: Pump, received: Ack) {
+  numbers: List<(LogLine, Int)> = [("counter", received.counter), ("strokes", pump.strokes)]
+  write(:info, "ack", pump, [("command", "{received.command.name}")], numbers)
+}
+
+// A line that wasn't believed, or that came after its driver was given up on.
+pub fn ignored(pump: Pump, line: [u8]) {
+  write(:warn, "ignored", pump, [("line", "{line.utf8_lossy()}")])
+}
+
+pub fn launch(pump: Pump, is_restart: Bool) {
+  if is_restart { write(:warn, "restart", pump) } else { write(:info, "launch", pump) }
+}
+
+pub table KillReason | level: logging.Level | explanation: LogLine {
+  bad_line           | :warn                | "it broke the protocol"
+  shutdown           | :info                | "the supervisor is ending"
+}
+
+pub fn kill(pump: Pump, reason: KillReason) {
+  write(reason.level, "kill", pump, [("reason", reason.explanation)])
+}
+
+pub fn exit(pump: Pump, status: exec.ExitStatus) {
+  write(:warn, "exit", pump, [("status", "{status}")])
+}
+
+// What a driver wrote to its standard error.
+pub fn complaint(pump: Pump, text: [u8]) {
+  write(:warn, "complaint", pump, [("text", "{text.trim().utf8_lossy()}")])
+}
+
+fn write(
+  level: logging.Level,
+  event: LogLine,
+  pump: Pump,
+  details: [(LogLine, LogLine)] = [],
+  numbers: [(LogLine, Int)] = [],
+) {
+  var fields: List<(LogLine, LogLine)> = [("pump", "{pump.plan.name}")]
+  fields.extend(details)
+  logging.log(level, event, fields, numbers)
+}

@@ -1,0 +1,32 @@
+// Helpers for tests that run the real supervisor and its real drivers on a simulated machine.
+import json
+import server/scenarios { HostProcess, read_file }
+import ./main
+
+pub const demo: Str = embed "../demo/skid.json"
+
+// Runs the scene on a machine whose folder plant/ has this plan.
+pub fn with_plant(plan: Str, scene: fn()) {
+  scenarios.run(
+    main.main,
+    autostart: false,
+    files: [("plant/skid.json", plan.bytes)],
+    other_programs: _ => main.main(),
+    scene,
+  )
+}
+
+// What the pump itself is doing, such as "on 17".
+pub fn device(pump: Str) -> Text { (read_file("plant/pumps/{pump}/state") else "off 0").trim() }
+
+// The log, with each entry as its pump, its event and any command, such as "acid ack stop".
+pub fn events(log: Str) -> List<Text> {
+  log.lines().map(line => {
+    entry = json.parse(line) catch e { panic("{line} isn't JSON: {e}") }
+    ["pump", "msg", "command"].filter_map(name => entry.at(name).as_text()).join(" ")
+  })
+}
+
+pub fn events_of(pump: Str, log: Str) -> List<Text> {
+  events(log).filter_map(event => copy event.strip_prefix("{pump} "))
+}

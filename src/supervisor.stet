@@ -1,0 +1,175 @@
+// The event loop. It runs a driver for each pump, and carries the skid's commands to them.
+import children
+import exec
+import streams
+import tasks
+import ./journal { KillReason }
+import ./plan { Plan }
+import ./protocol
+import ./skid { Skid }
+
+// A driver that keeps failing mustn't be restarted in a tight loop.
+const restart_delay = 500ms
+
+// What the loop keeps for each pump.
+type Link {
+  lines: streams.LineReader,
+  // When to start a driver. It's none while there's a process, even one that's being killed.
+  launch_at: MonotonicTime?,
+  has_had_driver: Bool = false,
+  stroke_at: MonotonicTime,
+}
+
+type Supervisor {
+  devices: Path,
+  heartbeat: Duration,
+  skid: Skid,
+  links: List<Link>,
+  drivers: children.Children<Size>,
+}
+
+// Doses to the plan's targets, and returns the skid as it ended. Each pump's device is a folder in
+// `devices`.
+pub fn run(plan: Plan, devices: Path) -> Skid {
+  now = Clock.monotonic()
+  var supervisor = Supervisor {
+    devices,
+    heartbeat: plan.heartbeat_ms,
+    skid: Skid.new(plan),
+    links: plan.pumps.map(_ => Link { lines: new_reader(), launch_at: now, stroke_at: now }),
+    drivers: children.Children<Size>.new(protocol.max_line_bytes),
+  }
+
+  while not supervisor.skid.is_done() and not tasks.is_canceled() {
+    supervisor.act()
+    supervisor.wait()
+  }
+
+  supervisor.end_drivers()
+  take supervisor.skid
+}
+
+fn new_reader() -> streams.LineReader { streams.LineReader.new_fail_fast(protocol.max_line_bytes) }
+
+// Does all that's due.
+fn Supervisor.act(edit self) {
+  for index in 0..@links.size {
+    if @links[index].launch_at is some(due) and due <= Clock.monotonic() { @launch(index) }
+  }
+
+  for index in 0..@links.size { @send_next_command(index) }
+}
+
+// Waits for news or for something to fall due, and takes in the news.
+fn Supervisor.wait(edit self) {
+  tasks.limit_waits(@time_until_due(), () => @drivers.wait())
+  while @drivers.next() is some(event) {
+    match take event {
+      :output(index, chunk) => @receive(index, chunk)
+      :error(index, text) => journal.complaint(@skid.pumps[index], text)
+      :exited(index, result) => @note_exit(index, result.status)
+      :writable(_) => {}
+    }
+  }
+}
+
+fn Supervisor.time_until_due(self) -> Duration {
+  now = Clock.monotonic()
+  var soonest = forever
+  for index, link in @links {
+    if link.launch_at is some(due) { soonest = min(soonest, due - now) }
+    if @skid.pumps[index].phase is :feeding { soonest = min(soonest, link.stroke_at - now) }
+  }
+
+  soonest
+}
+
+fn Supervisor.launch(edit self, index: Size) {
+  journal.launch(@skid.pumps[index], @links[index].has_had_driver)
+  started = start_driver("{@devices}/{@skid.pumps[index].plan.name}", @heartbeat)
+  if started is :started(_) { @skid.attach_driver(index) }
+
+  // A start that failed comes back as an exit.
+  if not @drivers.add(index, started) { panic("a pump's last driver has exited by now") }
+  edit link = @links[index]
+  link.lines = new_reader()
+  link.launch_at = none
+  link.has_had_driver = true
+}
+
+fn start_driver(device: Path, heartbeat: Duration) -> exec.StartResult {
+  options = exec.Start {
+    input: :pipe,
+    output: :pipe,
+    error: :pipe,
+    input_permit: exec.any_input(),
+    group: :new_group,          // The terminal's Ctrl-C is for the supervisor alone.
+    parent_death_signal: :hup,  // The driver then switches its pump off.
+  }
+
+  interval = exec.any_argument("{heartbeat.ms()}ms")
+  exec.start("/proc/self/exe driver --heartbeat {interval} -- {exec.any_argument(device)}", options)
+}
+
+fn Supervisor.send_next_command(edit self, index: Size) {
+  now = Clock.monotonic()
+  command = @skid.next_command(index, now >= @links[index].stroke_at) else return
+  journal.command(@skid.pumps[index], command)
+
+  // A driver that doesn't take the command won't acknowledge it, which is dealt with in its turn.
+  _ = @drivers.send(index, "{command.name}\n")
+  if command is :stroke {
+    @links[index].stroke_at = now + @skid.pumps[index].plan.stroke_ms
+  }
+}
+
+fn Supervisor.receive(edit self, index: Size, take chunk: List<u8>) {
+  var unread = chunk
+  loop {
+    has_line = @links[index].lines.next_from_buffer(edit unread, false) catch _ {
+      return @kill(index, :bad_line)
+    }
+
+    if not has_line { return }
+    line = copy @links[index].lines.line()
+    if not @accept(index, line) {
+      journal.ignored(@skid.pumps[index], line)
+      @kill(index, :bad_line)
+    }
+  }
+}
+
+// Returns false if the line isn't one that this driver may send now.
+fn Supervisor.accept(edit self, index: Size, line: [u8]) -> Bool {
+  match protocol.parse_message(line) else return false {
+    :beat => {}
+    :ack(ack) => {
+      if not @skid.acknowledge(index, ack) { return false }
+      journal.ack(@skid.pumps[index], ack)
+    }
+  }
+
+  true
+}
+
+// Does nothing if the driver is gone, or has been killed already.
+fn Supervisor.kill(edit self, index: Size, reason: KillReason) {
+  if @skid.pumps[index].phase is :unattended { return }
+  journal.kill(@skid.pumps[index], reason)
+  @skid.lose_driver(index)
+  @drivers.stop(index)
+}
+
+fn Supervisor.note_exit(edit self, index: Size, status: exec.ExitStatus) {
+  journal.exit(@skid.pumps[index], status)
+  @skid.lose_driver(index)
+  @links[index].launch_at = Clock.monotonic() + restart_delay
+}
+
+fn Supervisor.end_drivers(edit self) {
+  for pump in @skid.pumps {
+    if pump.phase is not :unattended { journal.kill(pump, :shutdown) }
+  }
+
+  @drivers.stop_all()
+}

@@ -1,0 +1,88 @@
+import exec { Script }
+import server/scenarios { CommandResult, run_command, start_command, wait, write_file }
+import ./rig { demo, device, events, events_of, with_plant }
+
+with scenarios
+
+// Has the next driver of this pump play a script in place of the real program.
+fn fake_next_driver(pump: Str, script: Script) {
+  Exec.register_once("/proc/self/exe", script, ["./plant/pumps/{pump}"])
+}
+
+test "every pump doses the whole strokes that fit its target, and is left off" {
+  with_plant(demo, () => {
+    expect run_command("run plant").exit_code == 0
+    expect ["acid", "hypo", "alum", "trim"].map(pump => device(pump))
+      == ["off 20", "off 10", "off 12", "off 15"]
+  })
+}
+
+test "the log has every command and acknowledgement" {
+  with_plant(demo.replace("1500", "200"), () => {
+    expect events_of("trim", run_command("run plant").stderr).join(", ")
+      == "launch, command stop, ack stop, command start, ack start, command stroke, ack stroke, "
+        + "command stroke, ack stroke, command stop, ack stop, kill"
+  })
+}
+
+test "compatible feeds run together, each at its own pace" {
+  with_plant(demo, () => {
+    _ = start_command("run plant")
+    wait(1120ms)  // The first strokes come after about 70 ms.
+    expect ["acid", "hypo", "alum", "trim"].map(pump => device(pump))
+      == ["on 11", "off 0", "on 6", "on 11"]
+  })
+}
+
+test "a pump that an earlier run left on is stopped before a conflicting feed starts" {
+  with_plant(demo, () => {
+    write_file("plant/pumps/hypo/state", "on 100\n")
+    log = events(run_command("run plant").stderr)
+    expect log.find("hypo ack stop") is some(stop)
+      and log.find("acid command start") is some(start)
+      and stop < start
+    expect device("hypo") == "off 110"
+  })
+}
+
+test "a driver that exits or can't start is restarted" {
+  with_plant(demo, () => {
+    fake_next_driver("acid", each(Script { code: 1 }, Script { runnable: false }))
+    run = run_command("run plant")
+    expect run.exit_code == 0 and device("acid") == "off 20"
+    expect events_of("acid", run.stderr)
+      .join(", ")
+      .contains("exit, restart, command stop, ack stop")
+  })
+}
+
+test "a driver that breaks the protocol is killed and restarted" {
+  line = each("hello", "ack start 0", "x".repeat(1000))
+  with_plant(demo, () => {
+    fake_next_driver("acid", Script { steps: [:stdout("{line}\n"), :sleep(1h)] })
+    run = run_command("run plant")
+    expect run.exit_code == 0 and device("acid") == "off 20"
+    expect events_of("acid", run.stderr).join(", ").contains("kill, exit, restart")
+  })
+}
+
+test "a bad plan starts nothing" {
+  with_plant(demo.replace(`"header": "outlet"`, `"header": "out"`), () => {
+    expect run_command("run plant") == CommandResult {
+      exit_code: 2,
+      stderr: "skid: skid.json: \"out\" isn't listed in headers\n",
+    }
+
+    expect run_command("run nowhere").exit_code == 2
+    expect Exec.calls.is_empty()
+  })
+}
+
+test "a skid has one supervisor at a time" {
+  with_plant(demo, () => {
+    _ = start_command("run plant")
+    wait(1s)
+    expect run_command("run plant")
+      == CommandResult { exit_code: 2, stderr: "skid: another supervisor is running this skid\n" }
+  })
+}
