@@ -18,11 +18,18 @@ pub fn ignored(pump: Pump, line: [u8]) {
   write(:warn, "ignored", pump, [("line", "{line.utf8_lossy()}")])
 }
 
-pub fn launch(pump: Pump, is_restart: Bool) {
-  if is_restart { write(:warn, "restart", pump) } else { write(:info, "launch", pump) }
+// The pid is 0 if the driver didn't start.
+pub fn launch(pump: Pump, is_restart: Bool, pid: Int) {
+  if is_restart {
+    write(:warn, "restart", pump, numbers: [("pid", pid)])
+  } else {
+    write(:info, "launch", pump, numbers: [("pid", pid)])
+  }
 }
 
 pub table KillReason | level: logging.Level | explanation: LogLine {
+  missed_heartbeats  | :warn                | "it missed its heartbeats"
+  missed_ack         | :warn                | "it didn't acknowledge a command"
   bad_line           | :warn                | "it broke the protocol"
   shutdown           | :info                | "the supervisor is ending"
 }

@@ -1,6 +1,6 @@
 // Helpers for tests that run the real supervisor and its real drivers on a simulated machine.
 import json
-import server/scenarios { HostProcess, read_file }
+import server/scenarios { HostProcess, process_with_pid, read_file }
 import ./main
 
 pub const demo: Str = embed "../demo/skid.json"
@@ -29,4 +29,14 @@ pub fn events(log: Str) -> List<Text> {
 
 pub fn events_of(pump: Str, log: Str) -> List<Text> {
   events(log).filter_map(event => copy event.strip_prefix("{pump} "))
+}
+
+// The latest driver that the supervisor has started for this pump.
+pub fn driver_of(pump: Str, supervisor: HostProcess) -> HostProcess {
+  pids = supervisor.stderr().lines().filter_map(line => {
+    entry = json.parse(line) catch e { panic("{line} isn't JSON: {e}") }
+    if entry.at("pump").as_text() == pump { entry.at("pid").as_int() } else { none }
+  })
+
+  process_with_pid(pids.last() else panic("{pump} has had no driver"))
 }

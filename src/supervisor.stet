@@ -7,13 +7,18 @@ import ./journal { KillReason }
 import ./plan { Plan }
 import ./protocol
 import ./skid { Skid }
+import ./watchdog { Watchdog }
 
 // A driver that keeps failing mustn't be restarted in a tight loop.
 const restart_delay = 500ms
 
+// Reading the pipes takes a moment, so a shorter wait could leave heartbeats unread.
+const shortest_wait = 5ms
+
 // What the loop keeps for each pump.
 type Link {
   lines: streams.LineReader,
+  dog: Watchdog,
   // When to start a driver. It's none while there's a process, even one that's being killed.
   launch_at: MonotonicTime?,
   has_had_driver: Bool = false,
@@ -26,6 +31,9 @@ type Supervisor {
   skid: Skid,
   links: List<Link>,
   drivers: children.Children<Size>,
+  // When the latest wait began. Drivers are judged as of then, so that a delay in this loop, such
+  // as a log that nobody reads, isn't held against them.
+  listened_at: MonotonicTime,
 }
 
 // Doses to the plan's targets, and returns the skid as it ended. Each pump's device is a folder in
@@ -36,8 +44,14 @@ pub fn run(plan: Plan, devices: Path) -> Skid {
     devices,
     heartbeat: plan.heartbeat_ms,
     skid: Skid.new(plan),
-    links: plan.pumps.map(_ => Link { lines: new_reader(), launch_at: now, stroke_at: now }),
+    links: plan.pumps.map(_ => Link {
+      lines: new_reader(),
+      dog: Watchdog.new(plan.heartbeat_ms, now),
+      launch_at: now,
+      stroke_at: now,
+    }),
     drivers: children.Children<Size>.new(protocol.max_line_bytes),
+    listened_at: now,
   }
 
   while not supervisor.skid.is_done() and not tasks.is_canceled() {
@@ -51,8 +65,12 @@ pub fn run(plan: Plan, devices: Path) -> Skid {
 
 fn new_reader() -> streams.LineReader { streams.LineReader.new_fail_fast(protocol.max_line_bytes) }
 
-// Does all that's due.
+// Does all that's due. Hung drivers come first, since their pumps bear on the commands.
 fn Supervisor.act(edit self) {
+  for index in 0..@links.size {
+    if @links[index].dog.fault(@listened_at) is some(fault) { @kill(index, reason_for(fault)) }
+  }
+
   for index in 0..@links.size {
     if @links[index].launch_at is some(due) and due <= Clock.monotonic() { @launch(index) }
   }
@@ -60,9 +78,17 @@ fn Supervisor.act(edit self) {
   for index in 0..@links.size { @send_next_command(index) }
 }
 
+fn reason_for(fault: watchdog.Fault) -> KillReason {
+  match fault {
+    :silent => :missed_heartbeats
+    :unresponsive => :missed_ack
+  }
+}
+
 // Waits for news or for something to fall due, and takes in the news.
 fn Supervisor.wait(edit self) {
-  tasks.limit_waits(@time_until_due(), () => @drivers.wait())
+  @listened_at = Clock.monotonic()
+  tasks.limit_waits(max(@time_until_due(), shortest_wait), () => @drivers.wait())
   while @drivers.next() is some(event) {
     match take event {
       :output(index, chunk) => @receive(index, chunk)
@@ -78,21 +104,25 @@ fn Supervisor.time_until_due(self) -> Duration {
   var soonest = forever
   for index, link in @links {
     if link.launch_at is some(due) { soonest = min(soonest, due - now) }
-    if @skid.pumps[index].phase is :feeding { soonest = min(soonest, link.stroke_at - now) }
+    phase = @skid.pumps[index].phase
+    if phase is not :unattended { soonest = min(soonest, link.dog.deadline() - now) }
+    if phase is :feeding { soonest = min(soonest, link.stroke_at - now) }
   }
 
   soonest
 }
 
 fn Supervisor.launch(edit self, index: Size) {
-  journal.launch(@skid.pumps[index], @links[index].has_had_driver)
   started = start_driver("{@devices}/{@skid.pumps[index].plan.name}", @heartbeat)
+  pid = if started is :started(child) { Exec.pid(child) } else { 0 }
+  journal.launch(@skid.pumps[index], @links[index].has_had_driver, pid)
   if started is :started(_) { @skid.attach_driver(index) }
 
   // A start that failed comes back as an exit.
   if not @drivers.add(index, started) { panic("a pump's last driver has exited by now") }
   edit link = @links[index]
   link.lines = new_reader()
+  link.dog = Watchdog.new(@heartbeat, Clock.monotonic())
   link.launch_at = none
   link.has_had_driver = true
 }
@@ -116,8 +146,9 @@ fn Supervisor.send_next_command(edit self, index: Size) {
   command = @skid.next_command(index, now >= @links[index].stroke_at) else return
   journal.command(@skid.pumps[index], command)
 
-  // A driver that doesn't take the command won't acknowledge it, which is dealt with in its turn.
+  // A driver that doesn't take the command won't acknowledge it, which the watchdog notices.
   _ = @drivers.send(index, "{command.name}\n")
+  @links[index].dog.note_command(Clock.monotonic())
   if command is :stroke {
     @links[index].stroke_at = now + @skid.pumps[index].plan.stroke_ms
   }
@@ -142,9 +173,10 @@ fn Supervisor.receive(edit self, index: Size, take chunk: List<u8>) {
 // Returns false if the line isn't one that this driver may send now.
 fn Supervisor.accept(edit self, index: Size, line: [u8]) -> Bool {
   match protocol.parse_message(line) else return false {
-    :beat => {}
+    :beat => @links[index].dog.note_beat(Clock.monotonic())
     :ack(ack) => {
       if not @skid.acknowledge(index, ack) { return false }
+      @links[index].dog.note_ack()
       journal.ack(@skid.pumps[index], ack)
     }
   }

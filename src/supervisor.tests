@@ -1,6 +1,6 @@
-import exec { Script }
+import exec { Script, ScriptStep }
 import server/scenarios { CommandResult, run_command, start_command, wait, write_file }
-import ./rig { demo, device, events, events_of, with_plant }
+import ./rig { demo, device, driver_of, events, events_of, with_plant }
 
 with scenarios
 
@@ -63,6 +63,63 @@ test "a driver that breaks the protocol is killed and restarted" {
     run = run_command("run plant")
     expect run.exit_code == 0 and device("acid") == "off 20"
     expect events_of("acid", run.stderr).join(", ").contains("kill, exit, restart")
+  })
+}
+
+test "a driver that hangs in a feed is replaced, and the dose is still exact" {
+  with_plant(demo, () => {
+    skid = start_command("run plant")
+    wait(520ms)
+    hung = driver_of("acid", skid)
+    hung.signal(:stop)
+
+    // Its last heartbeat was at about 270 ms.
+    wait(700ms)
+    expect hung.exit_code() is none
+    wait(100ms)
+    expect hung.exit_code() == 137 and skid.stderr().contains("it missed its heartbeats")
+    expect device("acid") == "on 5" and device("hypo") == "off 0" and device("alum") == "on 7"
+
+    expect skid.wait_for_exit(1m) == 0
+    expect device("acid") == "off 20" and device("hypo") == "off 10"
+    expect events_of("acid", skid.stderr())
+      .join(", ")
+      .contains("command stroke, kill, exit, restart, command stop, ack stop, command start")
+  })
+}
+
+test "a feed pauses while the driver of an idle pump that clashes with it restarts" {
+  with_plant(demo, () => {
+    skid = start_command("run plant")
+    wait(100ms)
+    driver_of("hypo", skid).signal(:stop)
+    wait(1200ms)
+    expect device("acid").starts_with("off") and device("alum").starts_with("on")
+    expect skid.wait_for_exit(1m) == 0
+    expect device("acid") == "off 20" and device("hypo") == "off 10"
+  })
+}
+
+test "a driver that beats but doesn't answer is killed" {
+  with_plant(demo, () => {
+    steps =
+      List.filled(100, [ScriptStep.stdout("beat\n"), :sleep(250ms)]).flat_map(pair => copy pair[..])
+    fake_next_driver("acid", Script { steps })
+    run = run_command("run plant")
+    expect run.stderr.contains("it didn't acknowledge a command")
+    expect run.exit_code == 0 and device("acid") == "off 20"
+  })
+}
+
+test "drivers aren't blamed for a pause of the supervisor's" {
+  with_plant(demo, () => {
+    skid = start_command("run plant")
+    wait(500ms)
+    skid.signal(:stop)
+    wait(10s)
+    skid.signal(:cont)
+    expect skid.wait_for_exit(1m) == 0
+    expect not skid.stderr().contains("restart")
   })
 }
 
