@@ -1,4 +1,4 @@
-// The log of what passes between the supervisor and its drivers. Every entry names its pump.
+// The log of what passes between the supervisor and its drivers.
 import exec
 import logging
 import ./protocol { Ack, Command }
@@ -46,6 +46,12 @@ pub fn exit(pump: Pump, status: exec.ExitStatus) {
 pub fn complaint(pump: Pump, text: [u8]) {
   write(:warn, "complaint", pump, [("text", "{text.trim().utf8_lossy()}")])
 }
+
+pub fn target(pump: Pump) {
+  write(:info, "target", pump, numbers: [("target_ul", pump.target_ul)])
+}
+
+pub fn console_lost() { logging.warn("the operator's input can't be read") }
 
 fn write(
   level: logging.Level,

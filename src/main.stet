@@ -4,6 +4,7 @@ import cli
 import io
 import logging
 import sockets
+import ./console
 import ./driver
 import ./plan
 import ./supervisor
@@ -33,7 +34,10 @@ fn supervise(folder: Path) -> u8 {
     return io.report(2, "skid: {e}")
   }
 
-  with Log = logging.JsonLogger.new() { _ = supervisor.run(wanted, "{folder}/pumps") }
+  with Log = logging.JsonLogger.new() {
+    Console.print(console.status(supervisor.run(wanted, "{folder}/pumps")))
+  }
+
   0
 }
 

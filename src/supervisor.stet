@@ -2,7 +2,9 @@
 import children
 import exec
 import streams
+import system
 import tasks
+import ./console
 import ./journal { KillReason }
 import ./plan { Plan }
 import ./protocol
@@ -34,10 +36,12 @@ type Supervisor {
   // When the latest wait began. Drivers are judged as of then, so that a delay in this loop, such
   // as a log that nobody reads, isn't held against them.
   listened_at: MonotonicTime,
+  // The operator's input. It's none once that has ended.
+  typed: streams.LineReader?,
 }
 
-// Doses to the plan's targets, and returns the skid as it ended. Each pump's device is a folder in
-// `devices`.
+// Doses until the operator's input has ended and the targets are reached, and returns the skid as
+// it ended. Each pump's device is a folder in `devices`.
 pub fn run(plan: Plan, devices: Path) -> Skid {
   now = Clock.monotonic()
   var supervisor = Supervisor {
@@ -52,9 +56,10 @@ pub fn run(plan: Plan, devices: Path) -> Skid {
     }),
     drivers: children.Children<Size>.new(protocol.max_line_bytes),
     listened_at: now,
+    typed: streams.LineReader.new(system.no_limit),
   }
 
-  while not supervisor.skid.is_done() and not tasks.is_canceled() {
+  while not supervisor.is_finished() and not tasks.is_canceled() {
     supervisor.act()
     supervisor.wait()
   }
@@ -64,6 +69,8 @@ pub fn run(plan: Plan, devices: Path) -> Skid {
 }
 
 fn new_reader() -> streams.LineReader { streams.LineReader.new_fail_fast(protocol.max_line_bytes) }
+
+fn Supervisor.is_finished(self) -> Bool { @typed is none and @skid.is_done() }
 
 // Does all that's due. Hung drivers come first, since their pumps bear on the commands.
 fn Supervisor.act(edit self) {
@@ -88,13 +95,62 @@ fn reason_for(fault: watchdog.Fault) -> KillReason {
 // Waits for news or for something to fall due, and takes in the news.
 fn Supervisor.wait(edit self) {
   @listened_at = Clock.monotonic()
-  tasks.limit_waits(max(@time_until_due(), shortest_wait), () => @drivers.wait())
+  has_input = @typed is not none
+  (_, input) = tasks.limit_waits(max(@time_until_due(), shortest_wait), () => {
+    tasks.race(() => @drivers.wait(), () => read_input(has_input))
+  })
+
   while @drivers.next() is some(event) {
     match take event {
       :output(index, chunk) => @receive(index, chunk)
       :error(index, text) => journal.complaint(@skid.pumps[index], text)
       :exited(index, result) => @note_exit(index, result.status)
       :writable(_) => {}
+    }
+  }
+
+  match take input {
+    :ok(chunk) => @read_requests(chunk, has_ended: false)
+    :closed => {
+      @read_requests([], has_ended: true)
+      @typed = none
+    }
+    :failed(_) | :malformed => {
+      journal.console_lost()
+      @typed = none
+    }
+    :timed_out | :canceled => {}
+  }
+}
+
+// An input that has ended would be ready in every round, so it's left alone from then on.
+fn read_input(has_input: Bool) -> Stdin.read {
+  if has_input { return Stdin.read(4096) }
+  _ = tasks.sleep(forever)
+  :canceled
+}
+
+fn Supervisor.read_requests(edit self, take chunk: List<u8>, has_ended: Bool) {
+  var unread = chunk
+  loop {
+    edit lines = @typed else return
+    has_line = lines.next_from_buffer(edit unread, has_ended) catch _ { panic("it has no limit") }
+    if not has_line { return }
+    @obey(copy lines.line())
+  }
+}
+
+fn Supervisor.obey(edit self, line: [u8]) {
+  request = console.parse(line, @skid.pumps) catch mistake {
+    return Console.print("error: {mistake.message}")
+  }
+
+  match request else return {
+    :status => Console.print(console.status(@skid))
+    :target(index, microlitres) => {
+      @skid.set_target(index, microlitres)
+      journal.target(@skid.pumps[index])
+      Console.print("ok")
     }
   }
 }

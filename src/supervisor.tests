@@ -27,7 +27,7 @@ test "the log has every command and acknowledgement" {
 
 test "compatible feeds run together, each at its own pace" {
   with_plant(demo, () => {
-    _ = start_command("run plant")
+    _ = start_command("run plant", piped_input: "")
     wait(1120ms)  // The first strokes come after about 70 ms.
     expect ["acid", "hypo", "alum", "trim"].map(pump => device(pump))
       == ["on 11", "off 0", "on 6", "on 11"]
@@ -68,7 +68,7 @@ test "a driver that breaks the protocol is killed and restarted" {
 
 test "a driver that hangs in a feed is replaced, and the dose is still exact" {
   with_plant(demo, () => {
-    skid = start_command("run plant")
+    skid = start_command("run plant", piped_input: "")
     wait(520ms)
     hung = driver_of("acid", skid)
     hung.signal(:stop)
@@ -90,7 +90,7 @@ test "a driver that hangs in a feed is replaced, and the dose is still exact" {
 
 test "a feed pauses while the driver of an idle pump that clashes with it restarts" {
   with_plant(demo, () => {
-    skid = start_command("run plant")
+    skid = start_command("run plant", piped_input: "")
     wait(100ms)
     driver_of("hypo", skid).signal(:stop)
     wait(1200ms)
@@ -113,7 +113,7 @@ test "a driver that beats but doesn't answer is killed" {
 
 test "drivers aren't blamed for a pause of the supervisor's" {
   with_plant(demo, () => {
-    skid = start_command("run plant")
+    skid = start_command("run plant", piped_input: "")
     wait(500ms)
     skid.signal(:stop)
     wait(10s)
@@ -137,7 +137,7 @@ test "a bad plan starts nothing" {
 
 test "a skid has one supervisor at a time" {
   with_plant(demo, () => {
-    _ = start_command("run plant")
+    _ = start_command("run plant", piped_input: "")
     wait(1s)
     expect run_command("run plant")
       == CommandResult { exit_code: 2, stderr: "skid: another supervisor is running this skid\n" }

@@ -1,0 +1,63 @@
+// What the operator can type while the skid runs, and the status that's printed.
+import unicode
+import ./pump { Pump }
+import ./skid { Skid }
+
+pub type Request = target(pump: Size, microlitres: Size) | status
+
+pub table Mistake | message: Str {
+  unknown_request | "the commands are: target PUMP MICROLITRES, status"
+  unknown_pump    | "there's no such pump"
+  bad_volume      | "a target is a whole number of microlitres"
+}
+
+// Returns none for a blank line.
+pub fn parse(line: [u8], pumps: [Pump]) -> Request? {
+  claim if succeeds and result is some(:target(index, _)) { index < pumps.size }
+
+  match line.words().list() {
+    [] => none
+    ["status"] => :status
+    ["target", name, digits] => {
+      index = pumps.find_where(pump => pump.plan.name.bytes == name) else fail Mistake.unknown_pump
+      number = digits.parse_digits(10) else fail Mistake.bad_volume
+      :target(index, Size.of(number) else fail Mistake.bad_volume)
+    }
+    else => fail Mistake.unknown_request
+  }
+}
+
+pub fn status(skid: Skid) -> Text {
+  var rows: List<List<Text>> = [
+    ["pump", "header", "chemical", "strokes", "dosed_ul", "target_ul", "state"],
+  ]
+  for index, pump in skid.pumps {
+    rows.push([
+      pump.plan.name,
+      pump.plan.header,
+      pump.plan.chemical,
+      "{pump.strokes}",
+      "{pump.dosed_ul()}",
+      "{pump.target_ul}",
+      state(skid, index),
+    ])
+  }
+
+  unicode.format_table(rows, [:left, :left, :left, :right, :right, :right]).trim_end()
+}
+
+fn state(skid: Skid, index: Size) -> Text {
+  require index < skid.pumps.size
+
+  pump = skid.pumps[index]
+  match pump.phase {
+    :unattended | :unchecked => "no driver, counts as feeding"
+    :stopping => "stop unconfirmed, counts as feeding"
+    :starting | :feeding | :stroking => "feeding"
+    :stopped if not pump.needs_stroke() => "done"
+    :stopped => match skid.request_feed(index) {
+      :refused(conflict) => "waiting for {conflict}"
+      :granted => "stopped"
+    }
+  }
+}

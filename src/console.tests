@@ -1,0 +1,67 @@
+import server/scenarios { run_command, start_command, wait }
+import ./rig { demo, device, with_plant }
+
+with scenarios
+
+test "a run ends with each pump's dose" {
+  with_plant(demo, () => {
+    expect run_command("run plant").stdout == """
+      pump  header  chemical      strokes  dosed_ul  target_ul  state
+      acid  inlet   acid               20      5000       5000  done
+      hypo  inlet   hypochlorite       10      4000       4000  done
+      alum  inlet   coagulant          12     12000      12500  done
+      trim  outlet  hypochlorite       15      1500       1500  done
+
+      """
+  })
+}
+
+test "the status says what each pump is doing" {
+  with_plant(demo, () => {
+    skid = start_command("run plant")
+    wait(1820ms)
+    skid.type_text("status\n")
+    wait(20ms)
+    expect skid.stdout() == """
+      pump  header  chemical      strokes  dosed_ul  target_ul  state
+      acid  inlet   acid               18      4500       5000  feeding
+      hypo  inlet   hypochlorite        0         0       4000  waiting for acid
+      alum  inlet   coagulant           9      9000      12500  feeding
+      trim  outlet  hypochlorite       15      1500       1500  done
+
+      """
+  })
+}
+
+test "the operator can stop a feed, and ask for more later" {
+  with_plant(demo, () => {
+    skid = start_command("run plant")
+    wait(520ms)
+    skid.type_text("target acid 0\n")
+    wait(10s)
+    expect device("acid") == "off 5" and device("hypo") == "off 10"
+    expect skid.exit_code() is none
+
+    skid.type_text("target acid 2000")
+    skid.close_input()
+    expect skid.wait_for_exit(1m) == 0 and device("acid") == "off 8"
+    expect skid.stdout().starts_with("ok\nok\n")
+    expect skid.stderr().contains(`"msg":"target","pump":"acid","target_ul":2000`)
+  })
+}
+
+test "a mistake is reported, and changes nothing" {
+  (line, mistake) = each(
+    ("target lye 5", Mistake.unknown_pump),
+    ("target acid -5", :bad_volume),
+    ("target acid 1.5", :bad_volume),
+    ("target acid 99999999999999999999", :bad_volume),
+    ("target acid", :unknown_request),
+    ("dance", :unknown_request),
+  )
+  with_plant(demo, () => {
+    run = run_command("run plant", input: "\n{line}\n")
+    expect run.stdout.starts_with("error: {mistake.message}\npump ")
+    expect device("acid") == "off 20"
+  })
+}
