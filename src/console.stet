@@ -3,10 +3,10 @@ import unicode
 import ./pump { Pump }
 import ./skid { Skid }
 
-pub type Request = target(pump: Size, microlitres: Size) | status
+pub type Request = target(pump: Size, microlitres: Size) | status | quit
 
 pub table Mistake | message: Str {
-  unknown_request | "the commands are: target PUMP MICROLITRES, status"
+  unknown_request | "the commands are: target PUMP MICROLITRES, status, quit"
   unknown_pump    | "there's no such pump"
   bad_volume      | "a target is a whole number of microlitres"
 }
@@ -18,6 +18,7 @@ pub fn parse(line: [u8], pumps: [Pump]) -> Request? {
   match line.words().list() {
     [] => none
     ["status"] => :status
+    ["quit"] => :quit
     ["target", name, digits] => {
       index = pumps.find_where(pump => pump.plan.name.bytes == name) else fail Mistake.unknown_pump
       number = digits.parse_digits(10) else fail Mistake.bad_volume
@@ -55,9 +56,10 @@ fn state(skid: Skid, index: Size) -> Text {
     :stopping => "stop unconfirmed, counts as feeding"
     :starting | :feeding | :stroking => "feeding"
     :stopped if not pump.needs_stroke() => "done"
+    :stopped if skid.is_halted => "stopped short"
     :stopped => match skid.request_feed(index) {
       :refused(conflict) => "waiting for {conflict}"
-      :granted => "stopped"
+      :granted => "about to start"
     }
   }
 }

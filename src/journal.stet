@@ -51,6 +51,9 @@ pub fn target(pump: Pump) {
   write(:info, "target", pump, numbers: [("target_ul", pump.target_ul)])
 }
 
+// The supervisor is ending, and this pump may still be on.
+pub fn unconfirmed(pump: Pump) { write(:error, "unconfirmed", pump) }
+
 pub fn console_lost() { logging.warn("the operator's input can't be read") }
 
 fn write(

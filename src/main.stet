@@ -34,11 +34,14 @@ fn supervise(folder: Path) -> u8 {
     return io.report(2, "skid: {e}")
   }
 
-  with Log = logging.JsonLogger.new() {
-    Console.print(console.status(supervisor.run(wanted, "{folder}/pumps")))
-  }
+  // The margin is for killed drivers to be gone.
+  grace = supervisor.shutdown_time(wanted) + 15s
+  (ended, _) = sockets.until_signal([:int, :term, :hup], grace, () => {
+    with Log = logging.JsonLogger.new() { supervisor.run(wanted, "{folder}/pumps") }
+  })
 
-  0
+  Console.print(console.status(ended))
+  if not ended.is_all_stopped() { 3 } else if not ended.has_reached_targets() { 1 } else { 0 }
 }
 
 fn drive(device: Path, heartbeat: Duration) -> u8 {

@@ -5,7 +5,12 @@ import ./plan { Plan }
 import ./protocol { Ack, Command }
 import ./pump { Pump }
 
-pub type Skid { pub readonly incompatible: Table, pub readonly pumps: List<Pump> }
+pub type Skid {
+  pub readonly incompatible: Table,
+  pub readonly pumps: List<Pump>,
+  // Once it's halted, every feed is stopped and none starts, whatever the targets are.
+  pub readonly is_halted: Bool = false,
+}
   // Two incompatible chemicals are never both enabled on one header.
   claim every a in 0..@pumps.size {
     every b in 0..@pumps.size {
@@ -80,7 +85,7 @@ pub fn Skid.request_feed(self, index: Size) -> interlock.Decision {
 fn Skid.should_feed(self, index: Size) -> Bool {
   require index < @pumps.size
 
-  @pumps[index].needs_stroke() and @request_feed(index) is :granted
+  not @is_halted and @pumps[index].needs_stroke() and @request_feed(index) is :granted
 }
 
 // Returns the command to send to this pump's driver now, if any, and takes it as sent. A running
@@ -89,8 +94,9 @@ fn Skid.should_feed(self, index: Size) -> Bool {
 pub fn Skid.next_command(edit self, index: Size, is_stroke_due: Bool) -> Command? {
   require index < @pumps.size
   spec was = (old @pumps)[index]
-  spec may_feed =
-    is_clear(old self, index) and (was.strokes + 1) * was.plan.stroke_ul <= was.target_ul
+  spec may_feed = not (old @is_halted)
+    and is_clear(old self, index)
+    and (was.strokes + 1) * was.plan.stroke_ul <= was.target_ul
 
   claim (result == :start) == (was.phase == :stopped and may_feed)
   claim (result == :stroke) == (was.phase == :feeding and may_feed and is_stroke_due)
@@ -142,7 +148,7 @@ pub fn Skid.set_target(edit self, index: Size, target_ul: Size) {
   @pumps[index].set_target(target_ul)
 }
 
-// Whether every pump is confirmed stopped, with nothing left to dose.
-pub fn Skid.is_done(self) -> Bool {
-  @pumps.all(pump => not pump.counts_as_feeding() and not pump.needs_stroke())
-}
+pub fn Skid.halt(edit self) { @is_halted = true }
+
+pub fn Skid.is_all_stopped(self) -> Bool { @pumps.all(pump => not pump.counts_as_feeding()) }
+pub fn Skid.has_reached_targets(self) -> Bool { @pumps.all(pump => not pump.needs_stroke()) }

@@ -36,12 +36,19 @@ type Supervisor {
   // When the latest wait began. Drivers are judged as of then, so that a delay in this loop, such
   // as a log that nobody reads, isn't held against them.
   listened_at: MonotonicTime,
-  // The operator's input. It's none once that has ended.
+  // The operator's input. It's none once that has ended, or the skid is halted.
   typed: streams.LineReader?,
 }
 
-// Doses until the operator's input has ended and the targets are reached, and returns the skid as
-// it ended. Each pump's device is a folder in `devices`.
+// How long a shutdown waits for the pumps to be confirmed stopped. It's enough to replace a hung
+// driver twice.
+pub fn shutdown_time(plan: Plan) -> Duration {
+  watchdog.patience(plan.heartbeat_ms) * 3 + restart_delay * 2
+}
+
+// Doses until the operator's input has ended and the targets are reached, or the operator quits, or
+// the task is canceled. It then stops the pumps, and returns the skid as it ended. Each pump's
+// device is a folder in `devices`.
 pub fn run(plan: Plan, devices: Path) -> Skid {
   now = Clock.monotonic()
   var supervisor = Supervisor {
@@ -59,18 +66,34 @@ pub fn run(plan: Plan, devices: Path) -> Skid {
     typed: streams.LineReader.new(system.no_limit),
   }
 
-  while not supervisor.is_finished() and not tasks.is_canceled() {
-    supervisor.act()
-    supervisor.wait()
-  }
-
+  supervisor.dose()
+  tasks.uncanceled(shutdown_time(plan), () => supervisor.stop_pumps())
   supervisor.end_drivers()
   take supervisor.skid
 }
 
 fn new_reader() -> streams.LineReader { streams.LineReader.new_fail_fast(protocol.max_line_bytes) }
 
-fn Supervisor.is_finished(self) -> Bool { @typed is none and @skid.is_done() }
+fn Supervisor.dose(edit self) {
+  while not tasks.is_canceled() and not @skid.is_halted {
+    if @typed is none and @skid.has_reached_targets() and @skid.is_all_stopped() { return }
+    @act()
+    @wait()
+  }
+}
+
+fn Supervisor.stop_pumps(edit self) {
+  @halt()
+  while not tasks.is_canceled() and not @skid.is_all_stopped() {
+    @act()
+    @wait()
+  }
+}
+
+fn Supervisor.halt(edit self) {
+  @skid.halt()
+  @typed = none
+}
 
 // Does all that's due. Hung drivers come first, since their pumps bear on the commands.
 fn Supervisor.act(edit self) {
@@ -146,6 +169,7 @@ fn Supervisor.obey(edit self, line: [u8]) {
   }
 
   match request else return {
+    :quit => @halt()
     :status => Console.print(console.status(@skid))
     :target(index, microlitres) => {
       @skid.set_target(index, microlitres)
@@ -256,6 +280,7 @@ fn Supervisor.note_exit(edit self, index: Size, status: exec.ExitStatus) {
 
 fn Supervisor.end_drivers(edit self) {
   for pump in @skid.pumps {
+    if pump.counts_as_feeding() { journal.unconfirmed(pump) }
     if pump.phase is not :unattended { journal.kill(pump, :shutdown) }
   }
 

@@ -1,0 +1,67 @@
+// How a run ends.
+import server/scenarios { run_command, start_command, wait, write_file }
+import ./rig { demo, device, driver_of, events, with_plant }
+
+with scenarios
+
+fn devices() -> List<Text> { ["acid", "hypo", "alum", "trim"].map(pump => device(pump)) }
+
+test "quit or a signal stops every feed, and starts no other" {
+  with_plant(demo, () => {
+    skid = start_command("run plant")
+    wait(520ms)
+    match each(0..4) {
+      0 => skid.type_text("quit\ntarget hypo 1\n")
+      1 => skid.signal(:int)
+      2 => skid.signal(:term)
+      else => skid.signal(:hup)
+    }
+
+    expect skid.wait_for_exit(100ms) == 1
+    expect devices() == ["off 5", "off 0", "off 3", "off 5"]
+    expect skid.stdout().starts_with("pump ") and skid.stdout().count("stopped short") == 4
+  })
+}
+
+test "a shutdown replaces a hung driver to get its pump stopped" {
+  with_plant(demo, () => {
+    skid = start_command("run plant")
+    wait(520ms)
+    driver_of("acid", skid).signal(:stop)
+    skid.signal(:term)
+    expect skid.wait_for_exit(3s) == 1
+    expect devices() == ["off 5", "off 0", "off 3", "off 5"]
+  })
+}
+
+test "a pump that's never confirmed stopped holds up its rivals, and is reported at the end" {
+  with_plant(demo, () => {
+    write_file("plant/pumps/acid/state", "ajar\n")
+    skid = start_command("run plant")
+    wait(10s)
+    expect devices() == ["ajar", "off 0", "off 12", "off 15"]
+    expect skid.stderr().contains("the pump's state is damaged")
+
+    skid.type_text("quit\n")
+    expect skid.wait_for_exit(5s) == 3
+    expect skid.stdout().lines()[1].ends_with("counts as feeding")
+    expect events(skid.stderr()).filter(event => event.ends_with("unconfirmed"))
+      == ["acid unconfirmed"]
+  })
+}
+
+test "if the supervisor is killed, its drivers switch the pumps off" {
+  with_plant(demo, () => {
+    skid = start_command("run plant")
+    wait(520ms)
+    skid.signal(:kill)
+    wait(1s)
+    expect devices() == ["off 5", "off 0", "off 3", "off 5"]
+  })
+}
+
+test "a skid with no pumps has nothing to do" {
+  with_plant(`{"headers": [], "chemicals": [], "incompatible": [], "pumps": []}`, () => {
+    expect run_command("run plant").exit_code == 0
+  })
+}
