@@ -3,27 +3,26 @@ import error
 import io
 import streams
 import tasks
-import ./device { Device }
-import ./protocol { Message }
+import ./protocol { Command, Message }
 
 // Drives the pump until the input ends or the task is canceled. However that comes about, it then
-// switches the pump off, since nobody is left to ask for that.
-pub fn run(folder: Path, heartbeat: Duration) {
-  pump = Device.open(folder)
-  serve(pump, heartbeat) catch e {
+// switches the pump off, since nobody is left to ask for that. `perform` carries out a command on
+// the pump, and returns its stroke counter.
+pub fn run<E>(heartbeat: Duration, perform: fn(Command) -> Size fails E) {
+  serve(heartbeat, perform) catch e {
     if not tasks.is_canceled() {
-      switch_off(pump)
+      switch_off(perform)
       fail e
     }
   }
 
-  switch_off(pump)
+  switch_off(perform)
 }
 
-fn switch_off(pump: Device) { _ = as_cleanup(() => pump.perform(:stop)) }
+fn switch_off<E>(perform: fn(Command) -> Size fails E) { _ = as_cleanup(() => perform(:stop)) }
 
 // Heartbeats come from the same loop that obeys commands, so a driver that's stuck sends none.
-fn serve(pump: Device, heartbeat: Duration) {
+fn serve<E>(heartbeat: Duration, perform: fn(Command) -> Size fails E) {
   var lines = streams.LineReader.new_fail_fast(protocol.max_line_bytes)
   var beat_at = Clock.monotonic()
   while not tasks.is_canceled() {
@@ -39,13 +38,13 @@ fn serve(pump: Device, heartbeat: Duration) {
       :failed(_) | :malformed => fail error.other("the commands can't be read")
     }
 
-    while lines.next_from_buffer(edit chunk, false) { obey(pump, lines.line()) }
+    while lines.next_from_buffer(edit chunk, false) { obey(lines.line(), perform) }
   }
 }
 
-fn obey(pump: Device, line: [u8]) {
+fn obey<E>(line: [u8], perform: fn(Command) -> Size fails E) {
   command = protocol.parse_command(line) else fail error.other("that isn't a command")
-  counter = pump.perform(command)
+  counter = perform(command)
   send(:ack(protocol.Ack { command, counter }))
 }
 

@@ -5,6 +5,7 @@ import io
 import logging
 import sockets
 import ./console
+import ./device { Device }
 import ./driver
 import ./plan
 import ./supervisor
@@ -44,19 +45,24 @@ fn supervise(folder: Path) -> u8 {
   if not ended.is_all_stopped() { 3 } else if not ended.has_reached_targets() { 1 } else { 0 }
 }
 
-fn drive(device: Path, heartbeat: Duration) -> u8 {
+fn drive(folder: Path, heartbeat: Duration) -> u8 {
   (exit_code, _) = sockets.until_signal([:int, :term, :hup], 5s, () => {
-    driver.run(device, heartbeat) catch e { return io.report(1, "skid driver: {e}") }
+    drive_device(folder, heartbeat) catch e { return io.report(1, "skid driver: {e}") }
     0
   })
 
   exit_code
 }
 
+fn drive_device(folder: Path, heartbeat: Duration) {
+  pump = Device.open(folder)
+  driver.run(heartbeat, command => pump.perform(command))
+}
+
 fn main() -> u8 {
   command = cli.read<Invocation>("skid") catch e { return cli.report(e) }
   match command {
     :run(folder) => supervise(folder.path())
-    :driver(device, options) => drive(device.path(), options.heartbeat)
+    :driver(folder, options) => drive(folder.path(), options.heartbeat)
   }
 }

@@ -1,0 +1,151 @@
+// These tests run the real supervisor and drivers while things fail, and judge them by what the
+// pumps themselves do.
+import error
+import server/scenarios { run_command, start_command }
+import ./driver
+import ./main
+import ./protocol { Command }
+import ./rig { device, events_of, with_plant }
+
+// Two pumps that clash, with two strokes each to make.
+const rivals: Str = embed "../test/rivals.json"
+
+const exact_report = """
+  pump  header  chemical      strokes  dosed_ul  target_ul  state
+  acid  inlet   acid                2       500        500  done
+  hypo  inlet   hypochlorite        2       800       1000  done
+
+  """
+
+// The pumps, in place of their files, so that a test can watch them at every step. A call that the
+// simulation loses, or whose reply it loses, leaves its driver hung before or after the pump acted.
+port Pumps {
+  perform(pump: Str, command: Command) within 1m -> Size
+}
+
+shared type FakePumps { on: Set<Text> = Set(), strokes: Map<Text, Size> = Map() }
+
+FakePumps is Pumps {
+  fn perform(edit self, pump: Str, command: Command) -> Pumps.perform {
+    match command {
+      :start => @on.add(pump)
+      :stop => @on.swap_remove(pump)
+      :stroke => {
+        expect @on.has(pump)
+        @strokes.get_or_insert(pump, 0) += 1
+      }
+    }
+
+    :ok(@strokes.get(pump) else 0)
+  }
+}
+
+// The supervisor's log, as calls whose order can be compared with the calls to the pumps.
+port Transcript {
+  note(line: Str)
+}
+
+data Transcriber {}
+
+Transcriber is Log {
+  forward is_enabled, record
+
+  fn line(self, line: LogLine) {
+    Transcript.note("{line}")
+    Log.line(line)
+  }
+}
+
+with scenarios, Pumps = FakePumps {}
+
+fn drive_fake_pump() -> u8 {
+  pump = if Env.args().any(word => word.ends_with("/acid")) { "acid" } else { "hypo" }
+  driver.run(250ms, command => {
+    :ok(counter) = Pumps.perform(pump, command) else fail error.other("the pump didn't answer")
+    counter
+  }) catch _ {
+    return 1
+  }
+
+  0
+}
+
+fn with_fake_pumps(scene: fn()) {
+  scenarios.run(
+    () => {
+      with Log = Transcriber {} { main.main() }
+    },
+    autostart: false,
+    files: [("plant/skid.json", rivals.bytes)],
+    other_programs: _ => drive_fake_pump(),
+    scene,
+  )
+}
+
+fn is_unmixed() -> Bool { not (Pumps.on.has("acid") and Pumps.on.has("hypo")) }
+
+// Whether the log so far has this pump's stop acknowledged, with no start since.
+fn has_acknowledged_stop(pump: Str) -> Bool {
+  // A run that can't start says why in plain words, before its log begins.
+  lines = Transcript.note.calls.map(call => call.args.line)
+  log = lines.filter(line => not line.starts_with("skid: ")).join("\n")
+  events_of(pump, log).last_where(event => event is "ack stop" | "command start") == "ack stop"
+}
+
+fn expect_stops_before_starts() {
+  expect before Pumps.perform(pump, command) {
+    if command is :start {
+      has_acknowledged_stop(if pump == "acid" { "hypo" } else { "acid" })
+    }
+  }
+}
+
+test "whichever call to a pump is lost or held up, the header never mixes and the doses are exact" {
+  set_time_limit(120s)
+  with_fake_pumps(() => {
+    run = always(is_unmixed, () => {
+      simulate(only: [:lost_request, :lost_reply, :slow, :outage], () => run_command("run plant"))
+    })
+
+    expect run.exit_code == 0 and run.stdout == exact_report
+    expect Pumps.on.is_empty() and Pumps.strokes["acid"] == 2 and Pumps.strokes["hypo"] == 2
+    expect_stops_before_starts()
+  })
+}
+
+test "whatever fails, the header never mixes, in that run or the next" {
+  set_time_limit(120s)
+  with_fake_pumps(() => {
+    always(is_unmixed, () => {
+      // No supervisor could know that a pump will obey a dead driver after confirming a later stop.
+      _ = simulate(except: [:late_request], () => run_command("run plant"))
+      expect Pumps.strokes.all((_, strokes) => strokes <= 2)
+      expect run_command("run plant").exit_code == 0
+    })
+
+    expect Pumps.on.is_empty()
+    expect_stops_before_starts()
+  })
+}
+
+test "whatever happens to a device's file or its driver, the reported doses are the true ones" {
+  set_time_limit(120s)
+  with_plant(rivals, () => {
+    // The supervisor keeps trying for as long as a disk is full, so the faults end before the run.
+    skid = simulate(only: [:error, :slow, :process_crash], () => {
+      started = start_command("run plant", piped_input: "")
+      _ = started.wait_for_exit(2s)
+      started
+    })
+
+    exit_code = skid.wait_for_exit(2m)
+    if skid.stdout().is_empty() {
+      // The supervisor itself was killed, or couldn't start.
+      expect exit_code is some(2 | 137)
+      return
+    }
+
+    expect exit_code == 0 and skid.stdout() == exact_report
+    expect device("acid") == "off 2" and device("hypo") == "off 2"
+  })
+}
