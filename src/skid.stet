@@ -48,6 +48,9 @@ spec fn is_clear(skid: Skid, index: Int) -> Bool {
 
 pub fn Skid.new(plan: Plan) -> Skid {
   claim every pump in result.pumps { pump.phase == :unattended }
+  claim result.pumps.size == plan.pumps.size
+  claim every index, pump in result.pumps { identical(pump.plan, plan.pumps[index]) }
+  claim every pair in plan.incompatible { result.incompatible.forbids(pair.0, pair.1) }
 
   Skid { incompatible: plan.table(), pumps: plan.pumps.map(each => Pump.new(each)) }
 }
