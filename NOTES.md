@@ -5,6 +5,7 @@
 - **Does a header need flushing between incompatible chemicals?** SPEC.md only forbids enabling both at once, so the second starts as soon as the first is confirmed stopped.
 - **What if an idle pump's driver hangs while an incompatible chemical is feeding?** SPEC.md says that the idle pump now counts as feeding, and nothing can prevent that. The running feed is stopped at once, and resumes when a fresh driver has confirmed the stop. So one driver that never comes back holds up every feed that conflicts with its pump.
 - **Should a target outlast the supervisor?** SPEC.md doesn't say so. Each run counts from zero, so running again after a crash doses the whole of each target again, unless the operator lowers it first.
+- **Should dosing stop if the log can't be written?** It doesn't now. The log is standard error, and lines that a full disk refuses are lost. A pipe that nobody reads holds up the supervisor, and no stroke is made meanwhile.
 
 ## Rules that must always hold
 1. Two incompatible chemicals are never both enabled on one header.
@@ -14,3 +15,15 @@
 5. A pump is never told to dose past its target, even across restarts of its driver.
 6. A driver that misses its heartbeats is killed and restarted.
 7. Every command, acknowledgement, kill and restart is in the log, with its pump.
+
+## Other rules
+- At the start of a run every pump counts as feeding, since an earlier run may have left it on.
+- A feed keeps its header until it reaches its target or is stopped. If two that clash could both start, the earlier one in the plan does.
+- A run's strokes are how far the pump's counter has moved since its first acknowledgement. So a stroke that a lost driver made and never reported is acknowledged by the fresh driver's stop.
+- A driver is also killed for a line that isn't in the protocol, an acknowledgement that it didn't owe, a counter that goes backward, or a stroke that doesn't move the counter. So a pump whose counter is reset can't be confirmed stopped until the next run.
+- A driver is restarted half a second after it exits, however often it fails. A run whose input has ended keeps waiting for it.
+- A shutdown waits up to twelve heartbeats and a second for every pump to be confirmed stopped, and still replaces hung drivers meanwhile. A second Ctrl-C ends it at once.
+- A driver that loses its supervisor switches its pump off and exits. A pump has only one driver at a time.
+- A header or a chemical that isn't listed in the plan is refused, and so are an unknown field, a repeated pump and a chemical that's incompatible with itself. Names have only lower-case letters, digits, _ and -.
+- The plan, with its table, is read once. Only targets can change during a run.
+- A stroke may come a few milliseconds later than `stroke_ms` says, and the time isn't made up.
