@@ -118,6 +118,7 @@ pub fn Pump.acknowledge(edit self, ack: Ack) -> Bool {
   claim @strokes >= old @strokes
   claim if result { (ack.command == :stop) == not @counts_as_feeding() }
   claim if @is_enabled { old @is_enabled }
+  claim if old @is_enabled and ack.command != :stop { @is_enabled }
 
   if @phase.awaited != ack.command { return false }
   new_strokes = ack.counter - (@counter else ack.counter)
