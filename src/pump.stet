@@ -104,17 +104,29 @@ pub fn Pump.issue(edit self, command: Command) {
   if command is :start { @is_enabled = true }
 }
 
+// Whether the driver owes this acknowledgement, and its counter could be the pump's. The phases are
+// spelled out, so that a slip in the table of phases can't change this too.
+pub spec fn is_believable(pump: Pump, ack: Ack) -> Bool {
+  match ack.command {
+    :start => pump.phase == :starting and ack.counter >= (pump.counter else 0)
+    :stroke => pump.phase == :stroking and ack.counter > (pump.counter else 0)
+    :stop => pump.phase == :stopping and ack.counter >= (pump.counter else 0)
+  }
+}
+
+// What a believed acknowledgement makes of a pump.
+pub spec fn has_taken_in(was: Pump, ack: Ack, pump: Pump) -> Bool {
+  pump.counter == ack.counter
+    and pump.strokes == was.strokes + ack.counter - (was.counter else ack.counter)
+    and pump.phase == (if ack.command == :stop { Phase.stopped } else { :feeding })
+}
+
 // Returns false, and changes nothing, unless the driver owed this acknowledgement and its counter
 // is believable. The dose follows the counter, so a stroke that a lost driver made and never
 // reported is acknowledged by the next driver's stop.
 pub fn Pump.acknowledge(edit self, ack: Ack) -> Bool {
-  claim if result { (old @phase).awaited == ack.command } else { identical(self, old self) }
-  claim if (old @phase).awaited == ack.command and ack.counter > (old @counter else -1) { result }
-  claim if result {
-    @counter == ack.counter
-      and @strokes == old @strokes + ack.counter - (old @counter else ack.counter)
-  }
-
+  claim result == is_believable(old self, ack)
+  claim if result { has_taken_in(old self, ack, self) } else { identical(self, old self) }
   claim @strokes >= old @strokes
   claim if result { (ack.command == :stop) == not @counts_as_feeding() }
   claim if @is_enabled { old @is_enabled }

@@ -3,7 +3,7 @@
 import ./interlock { Header, Table }
 import ./plan { Plan }
 import ./protocol { Ack, Command }
-import ./pump { Pump }
+import ./pump { Pump, has_taken_in, is_believable }
 
 pub type Skid {
   pub readonly incompatible: Table,
@@ -30,6 +30,7 @@ pub type Skid {
       (if was.phase != :stopped { @pumps[index].phase != :stopped })
         and (if was.is_enabled { @pumps[index].is_enabled })
         and @pumps[index].strokes == was.strokes
+        and @pumps[index].counter == was.counter
     }
   }
 
@@ -43,6 +44,12 @@ spec fn is_clear(skid: Skid, index: Int) -> Bool {
     if clash(skid.incompatible, skid.pumps[index], skid.pumps[other]) {
       skid.pumps[other].phase == :stopped
     }
+  }
+}
+
+spec fn keeps_other_pumps(was: Skid, skid: Skid, index: Int) -> Bool {
+  was.pumps.size == skid.pumps.size and every other, pump in was.pumps {
+    if other != index { identical(skid.pumps[other], pump) }
   }
 }
 
@@ -105,6 +112,13 @@ pub fn Skid.next_command(edit self, index: Size, is_stroke_due: Bool) -> Command
   claim (result == :stroke) == (was.phase == :feeding and may_feed and is_stroke_due)
   claim (result == :stop) == (was.phase == :unchecked or (was.phase == :feeding and not may_feed))
   claim if result == :start { @pumps[index].is_enabled }
+  claim keeps_other_pumps(old self, self, index)
+  claim @pumps[index].phase == match result {
+    some(:start) => :starting
+    some(:stroke) => :stroking
+    some(:stop) => :stopping
+    none => was.phase
+  }
 
   command: Command = match @pumps[index].phase {
     :unchecked => :stop
@@ -125,8 +139,16 @@ pub fn Skid.next_command(edit self, index: Size, is_stroke_due: Bool) -> Command
 
 pub fn Skid.acknowledge(edit self, index: Size, ack: Ack) -> Bool {
   require index < @pumps.size
-  claim every other, was in old @pumps {
-    if other != index { identical(@pumps[other], was) }
+  spec was = (old @pumps)[index]
+  claim result == is_believable(was, ack)
+  claim if result { has_taken_in(was, ack, @pumps[index]) } else { identical(@pumps[index], was) }
+  claim keeps_other_pumps(old self, self, index)
+
+  // The harm: a pump that may be on is cleared by anything but a stop that its driver was asked
+  // for.
+  claim if (was.phase != :stopped and @pumps[index].phase == :stopped)
+      or (was.is_enabled and not @pumps[index].is_enabled) {
+    ack.command == :stop and was.phase == :stopping
   }
 
   @pumps[index].acknowledge(ack)
@@ -134,13 +156,14 @@ pub fn Skid.acknowledge(edit self, index: Size, ack: Ack) -> Bool {
 
 pub fn Skid.lose_driver(edit self, index: Size) {
   require index < @pumps.size
-  claim @pumps[index].phase == :unattended
+  claim @pumps[index].phase == :unattended and keeps_other_pumps(old self, self, index)
 
   @pumps[index].lose_driver()
 }
 
 pub fn Skid.attach_driver(edit self, index: Size) {
   require index < @pumps.size and @pumps[index].phase == :unattended
+  claim @pumps[index].phase == :unchecked and keeps_other_pumps(old self, self, index)
 
   @pumps[index].attach_driver()
 }

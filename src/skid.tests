@@ -70,3 +70,12 @@ test "lowering a target stops the feed" {
   skid.exchange(acid, :stop)
   expect skid.next_command(acid, true) is none
 }
+
+test "only the acknowledgement of a stop confirms it" {
+  var skid = stopped_skid()
+  skid.exchange(acid, :start)
+  skid.set_target(acid, 0)
+  expect skid.next_command(acid, true) == :stop
+  expect not skid.acknowledge(acid, Ack { command: each(Command.start, :stroke), counter: 1 })
+  expect skid.request_feed(hypo) == :refused("acid") and skid.pumps[acid].strokes == 0
+}
