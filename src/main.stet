@@ -8,6 +8,7 @@ import ./console
 import ./device { Device }
 import ./driver
 import ./plan
+import ./skid { Skid }
 import ./supervisor
 
 // Supervises the metering pumps of a dosing skid.
@@ -25,6 +26,9 @@ Invocation is cli.Cli
 DriverOptions is cli.Cli { heartbeat as "--heartbeat TIME" }
 
 fn supervise(folder: Path) -> u8 {
+  claim every supervisor.run returned ended { result == exit_code_for(ended) }
+  claim if supervisor.run never called { result == 2 }
+
   source = io.read("{folder}/skid.json") catch e { return io.report(2, "skid: {e}") }
   wanted = plan.parse(source) catch e { return io.report(2, "skid: skid.json: {e}") }
   _lock = io.lock("{folder}/lock", 0s) catch e {
@@ -42,6 +46,18 @@ fn supervise(folder: Path) -> u8 {
   })
 
   Console.print(console.status(ended))
+  exit_code_for(ended)
+}
+
+fn exit_code_for(ended: Skid) -> u8 {
+  spec is_stopped = every pump in ended.pumps { pump.phase == :stopped }
+  claim (result == 0) == (is_stopped and ended.has_reached_targets())
+  claim (result == 1) == (is_stopped and not ended.has_reached_targets())
+  claim (result == 3) == not is_stopped
+
+  // The harm: the operator isn't warned of a pump that was left on.
+  claim if ended.pumps.any(pump => pump.is_enabled) { result == 3 }
+
   if not ended.is_all_stopped() { 3 } else if not ended.has_reached_targets() { 1 } else { 0 }
 }
 

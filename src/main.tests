@@ -65,3 +65,18 @@ test "a skid with no pumps has nothing to do" {
     expect run_command("run plant").exit_code == 0
   })
 }
+
+test "a pump that may be on is reported, even if every target was reached" {
+  with_plant(demo, () => {
+    write_file("plant/pumps/trim/state", "ajar\n")
+    skid = start_command("run plant")
+    skid.type_text("target trim 0\n")
+    wait(10s)
+    skid.close_input()
+    wait(10s)
+    expect devices() == ["off 20", "off 10", "off 12", "ajar"] and skid.exit_code() is none
+
+    skid.signal(:term)
+    expect skid.wait_for_exit(5s) == 3
+  })
+}

@@ -44,10 +44,12 @@ pub type Pump {
   }
 
   claim every method { identical(@plan, old @plan) }
+  claim every method except [set_target] { @target_ul == old @target_ul }
 
 // An earlier run may have left the pump on, so it begins as one whose driver is lost.
 pub fn Pump.new(plan: PumpPlan) -> Pump {
   claim result.counts_as_feeding() and not result.is_enabled and result.strokes == 0
+  claim result.target_ul == plan.target_ul and result.counter is none
 
   Pump { plan, target_ul: plan.target_ul }
 }
@@ -71,7 +73,11 @@ pub fn Pump.needs_stroke(self) -> Bool {
   @dosed_ul() + i128(@plan.stroke_ul) <= i128(@target_ul)
 }
 
-pub fn Pump.set_target(edit self, target_ul: Size) { @target_ul = target_ul }
+pub fn Pump.set_target(edit self, target_ul: Size) {
+  claim @target_ul == target_ul and @phase == old @phase
+
+  @target_ul = target_ul
+}
 
 pub fn Pump.lose_driver(edit self) {
   claim @phase == :unattended and @counts_as_feeding()

@@ -24,6 +24,17 @@ pub type Skid {
     @incompatible == old @incompatible and @pumps.size == old @pumps.size
   }
 
+  claim every method {
+    every index, was in old @pumps { identical(@pumps[index].plan, was.plan) }
+  }
+
+  // Only the operator changes a target or halts the skid, and nothing undoes a halt.
+  claim every method except [set_target] {
+    every index, was in old @pumps { @pumps[index].target_ul == was.target_ul }
+  }
+
+  claim every method except [halt] { @is_halted == old @is_halted }
+
   // Only an acknowledgement clears a pump, or changes its dose.
   claim every method except [acknowledge] {
     every index, was in old @pumps {
@@ -57,7 +68,12 @@ pub fn Skid.new(plan: Plan) -> Skid {
   claim every pump in result.pumps { pump.phase == :unattended }
   claim result.pumps.size == plan.pumps.size
   claim every index, pump in result.pumps { identical(pump.plan, plan.pumps[index]) }
+  claim every pump in result.pumps {
+    pump.target_ul == pump.plan.target_ul and pump.strokes == 0 and pump.counter is none
+  }
+
   claim every pair in plan.incompatible { result.incompatible.forbids(pair.0, pair.1) }
+  claim not result.is_halted
 
   Skid { incompatible: plan.table(), pumps: plan.pumps.map(each => Pump.new(each)) }
 }
@@ -170,11 +186,29 @@ pub fn Skid.attach_driver(edit self, index: Size) {
 
 pub fn Skid.set_target(edit self, index: Size, target_ul: Size) {
   require index < @pumps.size
+  claim @pumps[index].target_ul == target_ul and @pumps[index].phase == (old @pumps)[index].phase
+  claim keeps_other_pumps(old self, self, index)
 
   @pumps[index].set_target(target_ul)
 }
 
-pub fn Skid.halt(edit self) { @is_halted = true }
+pub fn Skid.halt(edit self) {
+  claim @is_halted and identical(@pumps, old @pumps)
 
-pub fn Skid.is_all_stopped(self) -> Bool { @pumps.all(pump => not pump.counts_as_feeding()) }
-pub fn Skid.has_reached_targets(self) -> Bool { @pumps.all(pump => not pump.needs_stroke()) }
+  @is_halted = true
+}
+
+pub fn Skid.is_all_stopped(self) -> Bool {
+  claim result == every pump in @pumps { pump.phase == :stopped }
+
+  @pumps.all(pump => not pump.counts_as_feeding())
+}
+
+// Whether every pump is within one stroke of its target, or past it.
+pub fn Skid.has_reached_targets(self) -> Bool {
+  claim result == every pump in @pumps {
+    pump.target_ul - pump.strokes * pump.plan.stroke_ul < pump.plan.stroke_ul
+  }
+
+  @pumps.all(pump => not pump.needs_stroke())
+}

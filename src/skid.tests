@@ -79,3 +79,23 @@ test "only the acknowledgement of a stop confirms it" {
   expect not skid.acknowledge(acid, Ack { command: each(Command.start, :stroke), counter: 1 })
   expect skid.request_feed(hypo) == :refused("acid") and skid.pumps[acid].strokes == 0
 }
+
+test "a halt stops the feeds, and no target starts another" {
+  var skid = stopped_skid()
+  skid.exchange(acid, :start)
+  skid.halt()
+  skid.set_target(trim, 9000)
+  expect not skid.is_all_stopped()
+  skid.exchange(acid, :stop)
+  expect skid.next_command(each(acid, hypo, alum, trim), true) is none
+  expect skid.is_all_stopped() and not skid.has_reached_targets()
+}
+
+test "the targets are reached once no pump has room for a whole stroke" {
+  var skid = stopped_skid()
+  for index in 0..4 { skid.set_target(index, skid.pumps[index].plan.stroke_ul - 1) }
+  expect skid.has_reached_targets()
+  short = each(0..4)
+  skid.set_target(short, skid.pumps[short].plan.stroke_ul)
+  expect not skid.has_reached_targets()
+}
