@@ -1,5 +1,6 @@
 // skid run FOLDER
 // skid driver DEVICE [--heartbeat TIME]
+import children
 import cli
 import io
 import logging
@@ -10,6 +11,17 @@ import ./driver
 import ./plan
 import ./skid { Skid }
 import ./supervisor
+
+// Commands, acknowledgements and drivers each have one way in or out, which has claims of its own.
+claim never uses children.Children.send except [supervisor.Supervisor.send_next_command]
+claim never uses Skid.next_command except [supervisor.Supervisor.send_next_command]
+claim never uses Skid.acknowledge except [supervisor.Supervisor.accept]
+claim never uses Skid.attach_driver except [supervisor.Supervisor.launch]
+
+claim never uses children.Children.stop except [
+  supervisor.Supervisor.kill,
+  supervisor.Supervisor.end_drivers,
+]
 
 // Supervises the metering pumps of a dosing skid.
 type Invocation =

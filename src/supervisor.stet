@@ -193,6 +193,11 @@ fn Supervisor.time_until_due(self) -> Duration {
 }
 
 fn Supervisor.launch(edit self, index: Size) {
+  // Only a new process counts as a fresh driver.
+  claim before Skid.attach_driver(_, attached) {
+    attached == index and start_driver returned :started(_)
+  }
+
   started = start_driver("{@devices}/{@skid.pumps[index].plan.name}", @heartbeat)
   pid = if started is :started(child) { Exec.pid(child) } else { 0 }
   journal.launch(@skid.pumps[index], @links[index].has_had_driver, pid)
@@ -222,6 +227,16 @@ fn start_driver(device: Path, heartbeat: Duration) -> exec.StartResult {
 }
 
 fn Supervisor.send_next_command(edit self, index: Size) {
+  // What's sent is what the skid chose, and it goes to that pump's driver, once.
+  claim before children.Children<Size>.send(_, key, bytes) {
+    last Skid.next_command(_, chosen_for, _) returned some(command)
+      and key == chosen_for
+      and bytes == "{command.name}\n".bytes
+      and children.Children.send never called
+  }
+
+  claim after Skid.next_command returned some(_) { children.Children.send called }
+
   now = Clock.monotonic()
   command = @skid.next_command(index, now >= @links[index].stroke_at) else return
   journal.command(@skid.pumps[index], command)
@@ -252,6 +267,11 @@ fn Supervisor.receive(edit self, index: Size, take chunk: List<u8>) {
 
 // Returns false if the line isn't one that this driver may send now.
 fn Supervisor.accept(edit self, index: Size, line: [u8]) -> Bool {
+  // The skid hears what this pump's driver said, and nothing else.
+  claim before Skid.acknowledge(_, heard_for, ack) {
+    heard_for == index and protocol.parse_message(line) == :ack(ack)
+  }
+
   match protocol.parse_message(line) else return false {
     :beat => @links[index].dog.note_beat(Clock.monotonic())
     :ack(ack) => {
@@ -266,6 +286,12 @@ fn Supervisor.accept(edit self, index: Size, line: [u8]) -> Bool {
 
 // Does nothing if the driver is gone, or has been killed already.
 fn Supervisor.kill(edit self, index: Size, reason: KillReason) {
+  // The pump counts as feeding from now, and nothing more from this driver is believed.
+  claim @skid.pumps[index].phase == :unattended
+  claim if (old @skid).pumps[index].phase != :unattended {
+    children.Children<Size>.stop(_, index) called
+  }
+
   if @skid.pumps[index].phase is :unattended { return }
   journal.kill(@skid.pumps[index], reason)
   @skid.lose_driver(index)
@@ -273,6 +299,8 @@ fn Supervisor.kill(edit self, index: Size, reason: KillReason) {
 }
 
 fn Supervisor.note_exit(edit self, index: Size, status: exec.ExitStatus) {
+  claim @skid.pumps[index].phase == :unattended and @links[index].launch_at is not none
+
   journal.exit(@skid.pumps[index], status)
   @skid.lose_driver(index)
   @links[index].launch_at = Clock.monotonic() + restart_delay

@@ -143,3 +143,20 @@ test "a skid has one supervisor at a time" {
       == CommandResult { exit_code: 2, stderr: "skid: another supervisor is running this skid\n" }
   })
 }
+
+test "a stop that's acknowledged after its driver was killed isn't believed" {
+  with_plant(demo, () => {
+    steps: List<ScriptStep> = [:read_until("stop\n"), :stdout("hello\nack stop 7\n"), :sleep(1h)]
+    fake_next_driver("hypo", Script { steps })
+    run = run_command("run plant")
+    expect run.exit_code == 0 and device("hypo") == "off 10"
+    expect events_of("hypo", run.stderr)
+      .join(", ")
+      .starts_with("launch, command stop, ignored, kill, ignored, exit, restart, command stop, ack")
+
+    log = events(run.stderr)
+    expect log.find("hypo restart") is some(restart)
+      and log.find("acid command start") is some(start)
+      and restart < start
+  })
+}
