@@ -1,7 +1,10 @@
 // Helpers for tests that run the real supervisor and its real drivers on a simulated machine.
+import exec { Script }
 import json
 import server/scenarios { HostProcess, process_with_pid, read_file }
 import ./main
+
+with scenarios
 
 pub const demo: Str = embed "../demo/skid.json"
 
@@ -14,6 +17,11 @@ pub fn with_plant(plan: Str, scene: fn()) {
     other_programs: _ => main.main(),
     scene,
   )
+}
+
+// Has the next driver of this pump play a script in place of the real program.
+pub fn fake_next_driver(pump: Str, script: Script) {
+  Exec.register_once("/proc/self/exe", script, ["./plant/pumps/{pump}"])
 }
 
 // What the pump itself is doing, such as "on 17".

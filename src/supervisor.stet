@@ -8,6 +8,7 @@ import ./console
 import ./journal { KillReason }
 import ./plan { Plan }
 import ./protocol
+import ./pump { Pump }
 import ./skid { Skid }
 import ./watchdog { Watchdog }
 
@@ -38,6 +39,11 @@ type Supervisor {
   listened_at: MonotonicTime,
   // The operator's input. It's none once that has ended, or the skid is halted.
   typed: streams.LineReader?,
+}
+
+// Whether a log entry about this pump has the name of the one at that position.
+spec fn is_at(pump: Pump, skid: Skid, index: Int) -> Bool {
+  pump.plan.name == skid.pumps[index].plan.name
 }
 
 // How long a shutdown waits for the pumps to be confirmed stopped. It's enough to replace a hung
@@ -198,6 +204,10 @@ fn Supervisor.launch(edit self, index: Size) {
     attached == index and start_driver returned :started(_)
   }
 
+  claim any journal.launch(pump, is_restart) returned _ {
+    is_at(pump, @skid, index) and is_restart == (old @links)[index].has_had_driver
+  }
+
   started = start_driver("{@devices}/{@skid.pumps[index].plan.name}", @heartbeat)
   pid = if started is :started(child) { Exec.pid(child) } else { 0 }
   journal.launch(@skid.pumps[index], @links[index].has_had_driver, pid)
@@ -235,7 +245,11 @@ fn Supervisor.send_next_command(edit self, index: Size) {
       and children.Children.send never called
   }
 
-  claim after Skid.next_command returned some(_) { children.Children.send called }
+  claim after Skid.next_command returned some(command) {
+    children.Children.send called and any journal.command(pump, sent) returned _ {
+      is_at(pump, @skid, index) and sent == command
+    }
+  }
 
   now = Clock.monotonic()
   command = @skid.next_command(index, now >= @links[index].stroke_at) else return
@@ -250,6 +264,11 @@ fn Supervisor.send_next_command(edit self, index: Size) {
 }
 
 fn Supervisor.receive(edit self, index: Size, take chunk: List<u8>) {
+  // A line that isn't believed is logged all the same, and costs the driver its place.
+  claim after Supervisor.accept(_, _, line) returned false {
+    journal.ignored(_, line) called and Supervisor.kill(_, index) called
+  }
+
   var unread = chunk
   loop {
     has_line = @links[index].lines.next_from_buffer(edit unread, false) catch _ {
@@ -272,6 +291,12 @@ fn Supervisor.accept(edit self, index: Size, line: [u8]) -> Bool {
     heard_for == index and protocol.parse_message(line) == :ack(ack)
   }
 
+  claim if result and protocol.parse_message(line) is some(:ack(ack)) {
+    any journal.ack(pump, received) returned _ {
+      identical(pump, @skid.pumps[index]) and received == ack
+    }
+  }
+
   match protocol.parse_message(line) else return false {
     :beat => @links[index].dog.note_beat(Clock.monotonic())
     :ack(ack) => {
@@ -290,6 +315,7 @@ fn Supervisor.kill(edit self, index: Size, reason: KillReason) {
   claim @skid.pumps[index].phase == :unattended
   claim if (old @skid).pumps[index].phase != :unattended {
     children.Children<Size>.stop(_, index) called
+      and any journal.kill(pump, why) returned _ { is_at(pump, @skid, index) and why == reason }
   }
 
   if @skid.pumps[index].phase is :unattended { return }

@@ -1,13 +1,8 @@
 import exec { Script, ScriptStep }
 import server/scenarios { CommandResult, run_command, start_command, wait, write_file }
-import ./rig { demo, device, driver_of, events, events_of, with_plant }
+import ./rig { demo, device, driver_of, events, events_of, fake_next_driver, with_plant }
 
 with scenarios
-
-// Has the next driver of this pump play a script in place of the real program.
-fn fake_next_driver(pump: Str, script: Script) {
-  Exec.register_once("/proc/self/exe", script, ["./plant/pumps/{pump}"])
-}
 
 test "every pump doses the whole strokes that fit its target, and is left off" {
   with_plant(demo, () => {
