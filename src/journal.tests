@@ -74,3 +74,16 @@ test "a pump that's never confirmed stopped is logged as an error" {
     expect entries_of("trim", skid.stderr()).has("level:error msg:unconfirmed")
   })
 }
+
+test "an acknowledgement is logged even after a line that's too long" {
+  with_plant(demo, () => {
+    write_file("plant/pumps/trim/state", "off 7\n")
+    output = "ack stop 7\n{"x".repeat(300)}\nack start 7\n"
+    fake_next_driver("trim", Script { steps: [:read_until("stop\n"), :stdout(output), :sleep(1h)] })
+    entries = entries_of("trim", run_command("run plant").stderr)
+    expect entries[2] == "level:info msg:ack command:stop counter:7 strokes:0"
+    expect entries[3].starts_with("level:warn msg:ignored line:xxx")
+    expect entries[4] == "level:warn msg:ignored line:ack start 7"
+    expect entries[5] == "level:warn msg:kill reason:it broke the protocol"
+  })
+}

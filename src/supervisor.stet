@@ -263,19 +263,25 @@ fn Supervisor.send_next_command(edit self, index: Size) {
   }
 }
 
-fn Supervisor.receive(edit self, index: Size, take chunk: List<u8>) {
+fn Supervisor.receive(edit self, index: Size, chunk: [u8]) {
   // A line that isn't believed is logged all the same, and costs the driver its place.
   claim after Supervisor.accept(_, _, line) returned false {
     journal.ignored(_, line) called and Supervisor.kill(_, index) called
   }
 
-  var unread = chunk
+  var unread = copy chunk, lines_read = 0
   loop {
     has_line = @links[index].lines.next_from_buffer(edit unread, false) catch _ {
+      // The reader stops for good at a line that's too long, but the rest still has to be logged.
+      for line in chunk.split('\n').list()[lines_read..] {
+        if not line.is_empty() { journal.ignored(@skid.pumps[index], line) }
+      }
+
       return @kill(index, :bad_line)
     }
 
     if not has_line { return }
+    lines_read += 1
     line = copy @links[index].lines.line()
     if not @accept(index, line) {
       journal.ignored(@skid.pumps[index], line)

@@ -155,3 +155,14 @@ test "a stop that's acknowledged after its driver was killed isn't believed" {
       and restart < start
   })
 }
+
+test "a driver that never ends its line is killed at once" {
+  with_plant(demo, () => {
+    steps: List<ScriptStep> = [:read_until("stop\n"), :stdout("x".repeat(1000)), :sleep(1h)]
+    fake_next_driver("acid", Script { steps })
+    skid = start_command("run plant", piped_input: "")
+    wait(100ms)
+    expect events_of("acid", skid.stderr()) == ["launch", "command stop", "ignored", "kill", "exit"]
+    expect skid.wait_for_exit(1m) == 0 and device("acid") == "off 20"
+  })
+}
