@@ -5,6 +5,7 @@
 - **Does a header need flushing between incompatible chemicals?** SPEC.md only forbids enabling both at once, so the second starts as soon as the first is confirmed stopped.
 - **What if an idle pump's driver hangs while an incompatible chemical is feeding?** SPEC.md says that the idle pump now counts as feeding, and nothing can prevent that. The running feed is stopped at once, and resumes when a fresh driver has confirmed the stop. So one driver that never comes back holds up every feed that conflicts with its pump.
 - **Should a target outlast the supervisor?** SPEC.md doesn't say so. Each run counts from zero, so running again after a crash doses the whole of each target again, unless the operator lowers it first.
+- **Is `stroke_ms` a limit or a rate?** SPEC.md has no pace at all. It's kept as a limit, so a pump whose driver takes 10 ms over a stroke, with a `stroke_ms` of 100, strokes every 110 ms. Keeping the rate would let a late stroke be followed at once by the next.
 - **Should dosing stop if the log can't be written?** It doesn't now. The log is standard error, and lines that a full disk refuses are lost. A pipe that nobody reads holds up the supervisor, and no stroke is made meanwhile.
 
 ## Rules that must always hold
@@ -15,6 +16,7 @@
 5. A pump is never told to dose past its target, even across restarts of its driver.
 6. A driver that misses its heartbeats is killed and restarted.
 7. Every command, acknowledgement, kill and restart is in the log, with its pump.
+8. Within a run, a pump's strokes are at least `stroke_ms` apart, even if its driver is late or is restarted.
 
 ## Other rules
 - At the start of a run every pump counts as feeding, since an earlier run may have left it on.
@@ -27,4 +29,4 @@
 - A driver that loses its supervisor switches its pump off and exits. A pump has only one driver at a time.
 - A header or a chemical that isn't listed in the plan is refused, and so are an unknown field, a repeated pump and a chemical that's incompatible with itself. Names have only lower-case letters, digits, _ and -.
 - The plan, with its table, is read once. Only targets can change during a run.
-- A stroke may come a few milliseconds later than `stroke_ms` says, and the time isn't made up.
+- `stroke_ms` counts from the acknowledgement that reports a stroke. So strokes are apart by that and the time that the driver takes, and lost time isn't made up. A run's first stroke doesn't wait for an earlier run's last.

@@ -19,12 +19,12 @@ test "a run ends with each pump's dose" {
 test "the status says what each pump is doing" {
   with_plant(demo, () => {
     skid = start_command("run plant")
-    wait(1820ms)
+    wait(2000ms)
     skid.type_text("status\n")
     wait(20ms)
     expect skid.stdout() == """
       pump  header  chemical      strokes  dosed_ul  target_ul  state
-      acid  inlet   acid               18      4500       5000  feeding
+      acid  inlet   acid               17      4250       5000  feeding
       hypo  inlet   hypochlorite        0         0       4000  waiting for acid
       alum  inlet   coagulant           9      9000      12500  feeding
       trim  outlet  hypochlorite       15      1500       1500  done
@@ -36,7 +36,7 @@ test "the status says what each pump is doing" {
 test "the operator can stop a feed, and ask for more later" {
   with_plant(demo, () => {
     skid = start_command("run plant")
-    wait(520ms)
+    wait(580ms)
     skid.type_text("target acid 0\n")
     wait(10s)
     expect device("acid") == "off 5" and device("hypo") == "off 10"

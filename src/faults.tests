@@ -23,7 +23,11 @@ port Pumps {
   perform(pump: Str, command: Command) within 1m -> Size
 }
 
-shared type FakePumps { on: Set<Text> = Set(), strokes: Map<Text, Size> = Map() }
+shared type FakePumps {
+  on: Set<Text> = Set(),
+  strokes: Map<Text, Size> = Map(),
+  stroked_at: Map<Text, List<MonotonicTime>> = Map(),
+}
 
 FakePumps is Pumps {
   fn perform(edit self, pump: Str, command: Command) -> Pumps.perform {
@@ -33,6 +37,7 @@ FakePumps is Pumps {
       :stroke => {
         expect @on.has(pump)
         @strokes.get_or_insert(pump, 0) += 1
+        @stroked_at.get_or_insert(pump, []).push(Clock.monotonic())
       }
     }
 
@@ -109,6 +114,7 @@ test "whichever call to a pump is lost or held up, the header never mixes and th
 
     expect run.exit_code == 0 and run.stdout == exact_report
     expect Pumps.on.is_empty() and Pumps.strokes["acid"] == 2 and Pumps.strokes["hypo"] == 2
+    expect Pumps.stroked_at.all((_, times) => times[1] - times[0] >= 100ms)
     expect_stops_before_starts()
   })
 }

@@ -9,7 +9,7 @@ fn devices() -> List<Text> { ["acid", "hypo", "alum", "trim"].map(pump => device
 test "quit or a signal stops every feed, and starts no other" {
   with_plant(demo, () => {
     skid = start_command("run plant")
-    wait(520ms)
+    wait(580ms)
     match each(0..4) {
       0 => skid.type_text("quit\ntarget hypo 1\n")
       1 => skid.signal(:int)
@@ -26,7 +26,7 @@ test "quit or a signal stops every feed, and starts no other" {
 test "a shutdown replaces a hung driver to get its pump stopped" {
   with_plant(demo, () => {
     skid = start_command("run plant")
-    wait(520ms)
+    wait(580ms)
     driver_of("acid", skid).signal(:stop)
     skid.signal(:term)
     expect skid.wait_for_exit(3s) == 1
@@ -53,7 +53,7 @@ test "a pump that's never confirmed stopped holds up its rivals, and is reported
 test "if the supervisor is killed, its drivers switch the pumps off" {
   with_plant(demo, () => {
     skid = start_command("run plant")
-    wait(520ms)
+    wait(580ms)
     skid.signal(:kill)
     wait(1s)
     expect devices() == ["off 5", "off 0", "off 3", "off 5"]

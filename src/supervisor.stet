@@ -25,6 +25,7 @@ type Link {
   // When to start a driver. It's none while there's a process, even one that's being killed.
   launch_at: MonotonicTime?,
   has_had_driver: Bool = false,
+  // When the next stroke may be commanded. It belongs to the pump, and so outlasts its drivers.
   stroke_at: MonotonicTime,
 }
 
@@ -40,6 +41,11 @@ type Supervisor {
   // The operator's input. It's none once that has ended, or the skid is halted.
   typed: streams.LineReader?,
 }
+  // Nothing brings a pump's next stroke forward.
+  claim every method {
+    @links.size == old @links.size
+      and every index, was in old @links { @links[index].stroke_at >= was.stroke_at }
+  }
 
 // Whether a log entry about this pump has the name of the one at that position.
 spec fn is_at(pump: Pump, skid: Skid, index: Int) -> Bool {
@@ -251,16 +257,18 @@ fn Supervisor.send_next_command(edit self, index: Size) {
     }
   }
 
-  now = Clock.monotonic()
-  command = @skid.next_command(index, now >= @links[index].stroke_at) else return
+  claim before Skid.next_command(_, asked_for, is_stroke_due) {
+    asked_for == index
+      and last Clock.monotonic returned now
+      and is_stroke_due == (now >= (old @links)[index].stroke_at)
+  }
+
+  command = @skid.next_command(index, Clock.monotonic() >= @links[index].stroke_at) else return
   journal.command(@skid.pumps[index], command)
 
   // A driver that doesn't take the command won't acknowledge it, which the watchdog notices.
   _ = @drivers.send(index, "{command.name}\n")
   @links[index].dog.note_command(Clock.monotonic())
-  if command is :stroke {
-    @links[index].stroke_at = now + @skid.pumps[index].plan.stroke_ms
-  }
 }
 
 fn Supervisor.receive(edit self, index: Size, chunk: [u8]) {
@@ -292,6 +300,8 @@ fn Supervisor.receive(edit self, index: Size, chunk: [u8]) {
 
 // Returns false if the line isn't one that this driver may send now.
 fn Supervisor.accept(edit self, index: Size, line: [u8]) -> Bool {
+  require index < @links.size and index < @skid.pumps.size
+
   // The skid hears what this pump's driver said, and nothing else.
   claim before Skid.acknowledge(_, heard_for, ack) {
     heard_for == index and protocol.parse_message(line) == :ack(ack)
@@ -303,12 +313,27 @@ fn Supervisor.accept(edit self, index: Size, line: [u8]) -> Bool {
     }
   }
 
+  // A stroke may have been made at any time up to its acknowledgement, so the wait counts from
+  // that.
+  claim if @skid.pumps[index].strokes > (old @skid).pumps[index].strokes {
+    any Clock.monotonic returned heard_at {
+      @links[index].stroke_at >= heard_at + @skid.pumps[index].plan.stroke_ms
+    }
+  }
+
   match protocol.parse_message(line) else return false {
     :beat => @links[index].dog.note_beat(Clock.monotonic())
     :ack(ack) => {
+      strokes_before = @skid.pumps[index].strokes
       if not @skid.acknowledge(index, ack) { return false }
-      @links[index].dog.note_ack()
-      journal.ack(@skid.pumps[index], ack)
+      pump = @skid.pumps[index]
+      edit link = @links[index]
+      link.dog.note_ack()
+      if pump.strokes > strokes_before {
+        link.stroke_at = max(link.stroke_at, Clock.monotonic() + pump.plan.stroke_ms)
+      }
+
+      journal.ack(pump, ack)
     }
   }
 

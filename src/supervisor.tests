@@ -23,7 +23,7 @@ test "the log has every command and acknowledgement" {
 test "compatible feeds run together, each at its own pace" {
   with_plant(demo, () => {
     _ = start_command("run plant", piped_input: "")
-    wait(1120ms)  // The first strokes come after about 70 ms.
+    wait(1280ms)  // The first strokes come after about 70 ms, and each takes 16 ms.
     expect ["acid", "hypo", "alum", "trim"].map(pump => device(pump))
       == ["on 11", "off 0", "on 6", "on 11"]
   })
@@ -64,14 +64,14 @@ test "a driver that breaks the protocol is killed and restarted" {
 test "a driver that hangs in a feed is replaced, and the dose is still exact" {
   with_plant(demo, () => {
     skid = start_command("run plant", piped_input: "")
-    wait(520ms)
+    wait(580ms)
     hung = driver_of("acid", skid)
     hung.signal(:stop)
 
-    // Its last heartbeat was at about 270 ms.
-    wait(700ms)
+    // Its last heartbeat was at about 520 ms.
+    wait(900ms)
     expect hung.exit_code() is none
-    wait(100ms)
+    wait(70ms)
     expect hung.exit_code() == 137 and skid.stderr().contains("it missed its heartbeats")
     expect device("acid") == "on 5" and device("hypo") == "off 0" and device("alum") == "on 7"
 
@@ -164,5 +164,40 @@ test "a driver that never ends its line is killed at once" {
     wait(100ms)
     expect events_of("acid", skid.stderr()) == ["launch", "command stop", "ignored", "kill", "exit"]
     expect skid.wait_for_exit(1m) == 0 and device("acid") == "off 20"
+  })
+}
+
+// Watches the pump itself until its counter reaches this number.
+fn wait_for_stroke(pump: Str, counter: Int) -> MonotonicTime {
+  for _ in 0..10_000 {
+    if device(pump).ends_with(" {counter}") { return Clock.monotonic() }
+    wait(1ms)
+  }
+
+  panic("{pump} never made stroke {counter}")
+}
+
+test "strokes keep their distance when a driver is late, hangs or dies" {
+  with_plant(demo.replace(`250, "stroke_ms": 100`, `250, "stroke_ms": 3000`), () => {
+    skid = start_command("run plant", piped_input: "")
+    first = wait_for_stroke("acid", 1)
+
+    // Before the acknowledgement, after it, or near the next command.
+    wait(each(0ms, 100ms, 2900ms))
+    driver = driver_of("acid", skid)
+    match each(0..3) {
+      0 => driver.signal(:kill)
+      1 => driver.signal(:stop)
+      else => {
+        driver.signal(:stop)
+        wait(500ms)
+        driver.signal(:cont)
+      }
+    }
+
+    second = wait_for_stroke("acid", 2)
+    third = wait_for_stroke("acid", 3)
+    expect 3s <= second - first < 5s
+    expect 3s <= third - second < 3050ms
   })
 }
