@@ -117,7 +117,13 @@ fn Supervisor.act(edit self) {
     if @links[index].launch_at is some(due) and due <= Clock.monotonic() { @launch(index) }
   }
 
-  for index in 0..@links.size { @send_next_command(index) }
+  var asked = List<Size>()
+  for index in 0..@links.size {
+    if @send_next_command(index) { asked.push(index) }
+  }
+
+  // Commands are only written by the next wait, so a driver's time to answer starts after all this.
+  for index in asked { @links[index].dog.note_command(Clock.monotonic()) }
 }
 
 fn reason_for(fault: watchdog.Fault) -> KillReason {
@@ -242,7 +248,8 @@ fn start_driver(device: Path, heartbeat: Duration) -> exec.StartResult {
   exec.start("/proc/self/exe driver --heartbeat {interval} -- {exec.any_argument(device)}", options)
 }
 
-fn Supervisor.send_next_command(edit self, index: Size) {
+// Returns false if there's no command for this pump now.
+fn Supervisor.send_next_command(edit self, index: Size) -> Bool {
   // What's sent is what the skid chose, and it goes to that pump's driver, once.
   claim before children.Children<Size>.send(_, key, bytes) {
     last Skid.next_command(_, chosen_for, _) returned some(command)
@@ -263,12 +270,13 @@ fn Supervisor.send_next_command(edit self, index: Size) {
       and is_stroke_due == (now >= (old @links)[index].stroke_at)
   }
 
-  command = @skid.next_command(index, Clock.monotonic() >= @links[index].stroke_at) else return
+  command =
+    @skid.next_command(index, Clock.monotonic() >= @links[index].stroke_at) else return false
   journal.command(@skid.pumps[index], command)
 
   // A driver that doesn't take the command won't acknowledge it, which the watchdog notices.
   _ = @drivers.send(index, "{command.name}\n")
-  @links[index].dog.note_command(Clock.monotonic())
+  true
 }
 
 fn Supervisor.receive(edit self, index: Size, chunk: [u8]) {
