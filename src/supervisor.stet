@@ -109,6 +109,16 @@ fn Supervisor.halt(edit self) {
 
 // Does all that's due. Hung drivers come first, since their pumps bear on the commands.
 fn Supervisor.act(edit self) {
+  claim before Supervisor.send_next_command {
+    every index, link in old @links {
+      if link.dog.fault(old @listened_at) is not none { Supervisor.kill(_, index) called }
+    }
+  }
+
+  claim before Supervisor.kill(_, index) {
+    index < (old @links).size and (old @links)[index].dog.fault(old @listened_at) is not none
+  }
+
   for index in 0..@links.size {
     if @links[index].dog.fault(@listened_at) is some(fault) { @kill(index, reason_for(fault)) }
   }

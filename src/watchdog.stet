@@ -11,16 +11,36 @@ pub type Watchdog {
   // When the command that's still to be acknowledged was sent.
   asked_at: MonotonicTime? = none,
 }
+  // A heartbeat doesn't excuse an acknowledgement, and nothing else counts as a heartbeat.
+  claim every method { @patience == old @patience }
+  claim every method except [note_beat] { @heard_at == old @heard_at }
+  claim every method except [note_command, note_ack] { @asked_at == old @asked_at }
 
 pub fn patience(heartbeat: Duration) -> Duration { heartbeat * missed_beats }
 
 pub fn Watchdog.new(heartbeat: Duration, now: MonotonicTime) -> Watchdog {
+  claim result.patience == heartbeat * 4 and result.heard_at == now and result.asked_at is none
+
   Watchdog { patience: patience(heartbeat), heard_at: now }
 }
 
-pub fn Watchdog.note_beat(edit self, now: MonotonicTime) { @heard_at = now }
-pub fn Watchdog.note_command(edit self, now: MonotonicTime) { @asked_at = now }
-pub fn Watchdog.note_ack(edit self) { @asked_at = none }
+pub fn Watchdog.note_beat(edit self, now: MonotonicTime) {
+  claim @heard_at == now
+
+  @heard_at = now
+}
+
+pub fn Watchdog.note_command(edit self, now: MonotonicTime) {
+  claim @asked_at == now
+
+  @asked_at = now
+}
+
+pub fn Watchdog.note_ack(edit self) {
+  claim @asked_at is none
+
+  @asked_at = none
+}
 
 // When there will be a fault, unless the driver is heard from first.
 pub fn Watchdog.deadline(self) -> MonotonicTime {
@@ -28,6 +48,13 @@ pub fn Watchdog.deadline(self) -> MonotonicTime {
 }
 
 pub fn Watchdog.fault(self, now: MonotonicTime) -> Fault? {
+  claim (result == :silent) == (now >= @heard_at + @patience)
+
+  // The loop sleeps until the deadline, so there's no fault before that, and always one from then.
+  claim (result is not none) == (now >= @deadline())
+  claim (result is none)
+    == (now < @heard_at + @patience and if @asked_at is some(asked) { now < asked + @patience })
+
   if now >= @heard_at + @patience { return :silent }
   if @asked_at is some(asked) and now >= asked + @patience { return :unresponsive }
   none
