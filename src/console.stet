@@ -14,6 +14,12 @@ pub table Mistake | message: Str {
 // Returns none for a blank line.
 pub fn parse(line: [u8], pumps: [Pump]) -> Request? {
   claim if succeeds and result is some(:target(index, _)) { index < pumps.size }
+  claim if succeeds and result is some(:target(index, microlitres)) {
+    line.words().list() is ["target", name, digits]
+      and pumps[index].plan.name.bytes == name
+      and digits.parse_digits(10) is some(number)
+      and number == microlitres
+  }
 
   match line.words().list() {
     [] => none

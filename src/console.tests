@@ -1,5 +1,5 @@
 import server/scenarios { run_command, start_command, wait }
-import ./rig { demo, device, with_plant }
+import ./rig { demo, device, driver_of, with_plant }
 
 with scenarios
 
@@ -56,6 +56,7 @@ test "a mistake is reported, and changes nothing" {
     ("target acid -5", :bad_volume),
     ("target acid 1.5", :bad_volume),
     ("target acid 99999999999999999999", :bad_volume),
+    ("target acid 100000000000000000", :bad_volume),
     ("target acid", :unknown_request),
     ("dance", :unknown_request),
   )
@@ -63,5 +64,31 @@ test "a mistake is reported, and changes nothing" {
     run = run_command("run plant", input: "\n{line}\n")
     expect run.stdout.starts_with("error: {mistake.message}\npump ")
     expect device("acid") == "off 20"
+  })
+}
+
+test "a target is set for the pump that's named, and for no other" {
+  with_plant(demo, () => {
+    expect run_command("run plant", input: "target trim 399\ntarget hypo 400\n").exit_code == 0
+    expect ["acid", "hypo", "alum", "trim"].map(pump => device(pump))
+      == ["off 20", "off 1", "off 12", "off 3"]
+  })
+}
+
+test "the status doesn't call a pump stopped while its stop is unconfirmed" {
+  with_plant(demo, () => {
+    skid = start_command("run plant")
+    wait(580ms)
+    driver_of("acid", skid).signal(:stop)
+    skid.type_text("target acid 0\n")
+    wait(20ms)
+    skid.type_text("status\n")
+    wait(1100ms)
+    skid.type_text("status\n")
+    wait(20ms)
+    rows = skid.stdout().lines()
+    expect rows[2].ends_with(" 0  stop unconfirmed, counts as feeding")
+    expect rows[7].ends_with(" 0  no driver, counts as feeding")
+    expect rows[each(3, 8)].ends_with("waiting for acid")
   })
 }

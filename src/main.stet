@@ -12,10 +12,11 @@ import ./plan
 import ./skid { Skid }
 import ./supervisor
 
-// Commands, acknowledgements and drivers each have one way in or out, which has claims of its own.
+// Commands, acknowledgements, targets and drivers each have one way in or out, with its own claims.
 claim never uses children.Children.send except [supervisor.Supervisor.send_next_command]
 claim never uses Skid.next_command except [supervisor.Supervisor.send_next_command]
 claim never uses Skid.acknowledge except [supervisor.Supervisor.accept]
+claim never uses Skid.set_target except [supervisor.Supervisor.obey]
 claim never uses Skid.attach_driver except [supervisor.Supervisor.launch]
 
 claim never uses children.Children.stop except [

@@ -51,8 +51,32 @@ pub Mistake is Shown {
   }
 }
 
+// No name can slip past the table, and no two pumps share a device.
+spec fn is_sound(plan: Plan) -> Bool {
+  (every pair in plan.incompatible {
+    plan.chemicals.has(pair.0) and plan.chemicals.has(pair.1) and pair.0 != pair.1
+  })
+    and every index, pump in plan.pumps {
+      plan.headers.has(pump.header)
+        and plan.chemicals.has(pump.chemical)
+        and every earlier in 0..index { plan.pumps[earlier].name != pump.name }
+    }
+}
+
 pub fn parse(source: [u8]) -> Plan {
+  claim if succeeds { is_sound(result) }
+  claim every json.decode_strict<Plan> returned written {
+    if is_sound(written) { succeeds and identical(result, written) }
+  }
+
   plan = json.decode_strict<Plan>(source)
+  check(plan)
+  plan
+}
+
+fn check(plan: Plan) {
+  claim succeeds == is_sound(plan)
+
   for (first, second) in plan.incompatible {
     plan.check_chemical(first)
     plan.check_chemical(second)
@@ -65,8 +89,6 @@ pub fn parse(source: [u8]) -> Plan {
     if not plan.headers.has(pump.header) { fail Mistake.unknown_header(pump.header) }
     plan.check_chemical(pump.chemical)
   }
-
-  plan
 }
 
 fn Plan.check_chemical(self, name: Name) {
@@ -74,5 +96,10 @@ fn Plan.check_chemical(self, name: Name) {
 }
 
 pub fn Plan.table(self) -> Table {
+  claim result.pairs.size == @incompatible.size
+  claim every row, pair in @incompatible {
+    result.pairs[row].0 == pair.0 and result.pairs[row].1 == pair.1
+  }
+
   Table { pairs: @incompatible.map(((first, second)) => (copy first[..], copy second[..])) }
 }

@@ -73,7 +73,7 @@ pub fn Skid.new(plan: Plan) -> Skid {
   }
 
   claim every pair in plan.incompatible { result.incompatible.forbids(pair.0, pair.1) }
-  claim not result.is_halted
+  claim result.incompatible == plan.table() and not result.is_halted
 
   Skid { incompatible: plan.table(), pumps: plan.pumps.map(each => Pump.new(each)) }
 }

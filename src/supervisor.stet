@@ -192,6 +192,10 @@ fn Supervisor.read_requests(edit self, take chunk: List<u8>, has_ended: Bool) {
 }
 
 fn Supervisor.obey(edit self, line: [u8]) {
+  claim before Skid.set_target(_, index, target_ul) {
+    console.parse returned some(:target(index, target_ul))
+  }
+
   request = console.parse(line, @skid.pumps) catch mistake {
     return Console.print("error: {mistake.message}")
   }
