@@ -1,11 +1,11 @@
 // These tests run the real supervisor and drivers while things fail, and judge them by what the
 // pumps themselves do.
 import error
-import server/scenarios { run_command, start_command }
+import server/scenarios { run_command, start_command, wait }
 import ./driver
 import ./main
 import ./protocol { Command }
-import ./rig { device, events_of, with_plant }
+import ./rig { device, driver_of, events_of, with_plant }
 
 // Two pumps that clash, with two strokes each to make.
 const rivals: Str = embed "../test/rivals.json"
@@ -105,6 +105,12 @@ fn expect_stops_before_starts() {
   }
 }
 
+fn expect_paced() {
+  for _, times in Pumps.stroked_at {
+    for later in 1..times.size { expect times[later] - times[later - 1] >= 100ms }
+  }
+}
+
 test "whichever call to a pump is lost or held up, the header never mixes and the doses are exact" {
   set_time_limit(120s)
   with_fake_pumps(() => {
@@ -114,7 +120,7 @@ test "whichever call to a pump is lost or held up, the header never mixes and th
 
     expect run.exit_code == 0 and run.stdout == exact_report
     expect Pumps.on.is_empty() and Pumps.strokes["acid"] == 2 and Pumps.strokes["hypo"] == 2
-    expect Pumps.stroked_at.all((_, times) => times[1] - times[0] >= 100ms)
+    expect_paced()
     expect_stops_before_starts()
   })
 }
@@ -154,4 +160,54 @@ test "whatever happens to a device's file or its driver, the reported doses are 
     expect exit_code == 0 and skid.stdout() == exact_report
     expect device("acid") == "off 2" and device("hypo") == "off 2"
   })
+}
+
+table Rival | stroke_ul: Int {
+  acid      | 250
+  hypo      | 400
+}
+
+type Volume = Int where 0 <= it <= 3000
+type Pause = Int where 0 <= it <= 1200
+type Mishap = target(Rival, Volume) | hang(Rival) | resume(Rival) | kill(Rival)
+type Mishaps = List<(Mishap, Pause)> where it.size <= 12
+
+fn strokes_of(pump: Rival) -> Int { Pumps.strokes.get(pump.name) else 0 }
+
+test "targets change while drivers hang and die, and each pump still gives what was asked" (
+  mishaps: Mishaps,
+) {
+  set_time_limit(120s)
+  with_fake_pumps(() => always(is_unmixed, () => {
+    skid = start_command("run plant")
+    wait(20ms)
+    var latest_ul = [500, 1000], highest_ul = [500, 1000]
+    for (mishap, pause_ms) in mishaps {
+      match mishap {
+        :target(pump, volume) => {
+          skid.type_text("target {pump.name} {volume}\n")
+          latest_ul[Int(pump)] = volume
+          highest_ul[Int(pump)] = max(highest_ul[Int(pump)], volume)
+        }
+        :hang(pump) => driver_of(pump.name, skid).signal(:stop)
+        :resume(pump) => driver_of(pump.name, skid).signal(:cont)
+        :kill(pump) => driver_of(pump.name, skid).signal(:kill)
+      }
+
+      wait(Duration.from_ms(pause_ms))
+    }
+
+    skid.close_input()
+    expect skid.wait_for_exit(1m) == 0 and Pumps.on.is_empty()
+    rows = skid.stdout().lines().last_items(2)
+    for pump in Rival.all {
+      dosed_ul = strokes_of(pump) * pump.stroke_ul
+      expect latest_ul[Int(pump)] - pump.stroke_ul < dosed_ul <= highest_ul[Int(pump)]
+      expect rows[Int(pump)].words().list()[3..].join(" ")
+        == "{strokes_of(pump)} {dosed_ul} {latest_ul[Int(pump)]} done"
+    }
+
+    expect_paced()
+    expect_stops_before_starts()
+  }))
 }
