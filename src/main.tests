@@ -80,3 +80,14 @@ test "a pump that may be on is reported, even if every target was reached" {
     expect skid.wait_for_exit(5s) == 3
   })
 }
+
+test "a shutdown waits twelve heartbeats and a second for a stop to be confirmed" {
+  with_plant(demo, () => {
+    write_file("plant/pumps/acid/state", "ajar\n")
+    skid = start_command("run plant")
+    wait(1s)
+    skid.signal(:term)
+    expect skid.wait_for_exit(3990ms) is none
+    expect skid.wait_for_exit(100ms) == 3
+  })
+}

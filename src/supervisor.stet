@@ -335,6 +335,9 @@ fn Supervisor.accept(edit self, index: Size, line: [u8]) -> Bool {
     }
   }
 
+  claim before Watchdog.note_beat { protocol.parse_message(line) == :beat }
+  claim before Watchdog.note_ack { Skid.acknowledge returned true }
+
   // A stroke may have been made at any time up to its acknowledgement, so the wait counts from
   // that.
   claim if @skid.pumps[index].strokes > (old @skid).pumps[index].strokes {

@@ -201,3 +201,36 @@ test "strokes keep their distance when a driver is late, hangs or dies" {
     expect 3s <= third - second < 3050ms
   })
 }
+
+test "a driver that answers but doesn't beat is killed" {
+  with_plant(demo, () => {
+    var steps: List<ScriptStep> = [:read_until("stop\n"), :stdout("ack stop 0\n")]
+    steps.extend([:read_until("start\n"), :stdout("ack start 0\n")])
+    for counter in 1..=20 {
+      steps.extend([:read_until("stroke\n"), :stdout("ack stroke {counter}\n")])
+    }
+
+    fake_next_driver("acid", Script { steps })
+    skid = start_command("run plant", piped_input: "")
+    wait(950ms)
+    expect events_of("acid", skid.stderr()).count(event => event == "ack stroke") == 9
+    expect not skid.stderr().contains("kill")
+    wait(100ms)
+    expect skid.stderr().contains(`"msg":"kill","pump":"acid","reason":"it missed its heartbeats"`)
+  })
+}
+
+test "the plan's heartbeat sets both how often a driver beats and how long it may be silent" {
+  heartbeat = each(40ms, 2s)
+  with_plant(demo.replace(`"pumps"`, "\"heartbeat_ms\": {heartbeat.ms()}, \"pumps\""), () => {
+    skid = start_command("run plant")
+    wait(10s)
+    expect not skid.stderr().contains("kill")
+
+    // Its last heartbeat was at most one interval ago.
+    hung = driver_of("acid", skid)
+    hung.signal(:stop)
+    expect hung.wait_for_exit(heartbeat * 3 - 5ms) is none
+    expect hung.wait_for_exit(heartbeat + 30ms) == 137
+  })
+}
