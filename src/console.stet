@@ -56,6 +56,14 @@ pub fn status(skid: Skid) -> Text {
 fn state(skid: Skid, index: Size) -> Text {
   require index < skid.pumps.size
 
+  // The harm: the operator takes a pump that may be on for one that's off.
+  claim (skid.pumps[index].phase != :stopped)
+    == (result == "feeding"
+      or result == "no driver, counts as feeding"
+      or result == "stop unconfirmed, counts as feeding")
+
+  claim if result == "done" { not skid.pumps[index].needs_stroke() }
+
   pump = skid.pumps[index]
   match pump.phase {
     :unattended | :unchecked => "no driver, counts as feeding"

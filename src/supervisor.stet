@@ -47,6 +47,15 @@ type Supervisor {
       and every index, was in old @links { @links[index].stroke_at >= was.stroke_at }
   }
 
+  // The skid is the plan's for the whole run, and no stroke is forgotten.
+  claim every method {
+    @skid.incompatible == (old @skid).incompatible
+      and @skid.pumps.size == (old @skid).pumps.size
+      and every index, was in (old @skid).pumps {
+        identical(@skid.pumps[index].plan, was.plan) and @skid.pumps[index].strokes >= was.strokes
+      }
+  }
+
 // Whether a log entry about this pump has the name of the one at that position.
 spec fn is_at(pump: Pump, skid: Skid, index: Int) -> Bool {
   pump.plan.name == skid.pumps[index].plan.name
@@ -62,6 +71,9 @@ pub fn shutdown_time(plan: Plan) -> Duration {
 // the task is canceled. It then stops the pumps, and returns the skid as it ended. Each pump's
 // device is a folder in `devices`.
 pub fn run(plan: Plan, devices: Path) -> Skid {
+  claim result.incompatible == plan.table() and result.pumps.size == plan.pumps.size
+  claim every index, pump in result.pumps { identical(pump.plan, plan.pumps[index]) }
+
   now = Clock.monotonic()
   var supervisor = Supervisor {
     devices,

@@ -77,6 +77,11 @@ expect_state acid "off $strokes"
 expect_state hypo "off 10"
 grep -Eq "^acid .* $strokes +$((strokes * 250)) +0  done" out || fail "a wrong dose: $(cat out)"
 
+# An input that can't be read, such as a folder, counts as one that has ended.
+sed -i 's/250000000/500/' plant/skid.json
+timeout 30 "$PROGRAM" run plant < plant > out 2> log || fail "an unreadable input: $(tail -5 log)"
+grep -q "input can't be read" log || fail "the lost input wasn't logged"
+
 # SIGTERM stops the feed short.
 start_supervisor
 kill -TERM "$supervisor"
