@@ -66,7 +66,7 @@ spec fn is_sound(plan: Plan) -> Bool {
 pub fn parse(source: [u8]) -> Plan {
   claim if succeeds { is_sound(result) }
   claim every json.decode_strict<Plan> returned written {
-    if is_sound(written) { succeeds and identical(result, written) }
+    if is_sound(written) { succeeds and identical(result, written) } else { fails }
   }
 
   plan = json.decode_strict<Plan>(source)
