@@ -1,5 +1,5 @@
-// How a run ends.
-import server/scenarios { run_command, start_command, wait, write_file }
+// How a run begins and ends.
+import server/scenarios { CommandResult, run_command, start_command, wait, write_file }
 import ./rig { demo, device, driver_of, events, with_plant }
 
 with scenarios
@@ -89,5 +89,21 @@ test "a shutdown waits twelve heartbeats and a second for a stop to be confirmed
     skid.signal(:term)
     expect skid.wait_for_exit(3990ms) is none
     expect skid.wait_for_exit(100ms) == 3
+  })
+}
+
+test "a pump that was left on, and then taken out of the plan, keeps the skid from starting" {
+  with_plant(demo, () => {
+    write_file("plant/pumps/old-acid/state", "on 5\n")
+    expect run_command("run plant") == CommandResult {
+      exit_code: 2,
+      stderr: "skid: the pump \"old-acid\" isn't in the plan, and may still be on\n",
+    }
+
+    expect device("hypo") == "off 0"
+
+    // A driver that's run by hand switches it off.
+    expect run_command("driver plant/pumps/old-acid").exit_code == 0
+    expect run_command("run plant").exit_code == 0 and device("old-acid") == "off 5"
   })
 }
