@@ -1,7 +1,7 @@
 // These tests run the real supervisor and drivers while things fail, and judge them by what the
 // pumps themselves do.
 import error
-import server/scenarios { run_command, start_command, wait }
+import server/scenarios { run_command, start_command, wait, write_file }
 import ./driver
 import ./main
 import ./protocol { Command }
@@ -210,4 +210,37 @@ test "targets change while drivers hang and die, and each pump still gives what 
     expect_paced()
     expect_stops_before_starts()
   }))
+}
+
+// How an earlier run may have left a pump. An orphan is a driver that's yet to obey a start.
+type Remains = off | on | damaged | orphan
+
+fn leave_pump(pump: Str, remains: Remains) {
+  write_file("plant/pumps/{pump}/state", match remains {
+    :off | :orphan => "off 7\n"
+    :on => "on 7\n"
+    :damaged => "ajar\n"
+  })
+
+  if remains is :orphan { _ = start_command("driver plant/pumps/{pump}") }
+}
+
+test "whatever an earlier run left, under any name, a feed starts just when its rival is off" {
+  (name, rival) = each(("acid", "hypo"), ("hypo", "acid"))
+  remains = each(Remains.all)
+  is_renamed = each(false, true)
+  plan = if is_renamed { rivals.replace("\"name\": \"{name}\"", `"name": "new"`) } else { rivals }
+  with_plant(plan, () => {
+    leave_pump(name, remains)
+    wait(100ms)
+    skid = start_command("run plant", piped_input: "")
+    for _ in 0..300 {
+      expect device(name).starts_with("off") or device(rival).starts_with("off")
+      wait(10ms)
+    }
+
+    can_be_cleared = remains is :off or (remains is :on and not is_renamed)
+    expect device(rival) == if can_be_cleared { "off 2" } else { "off 0" }
+    expect (skid.exit_code() == 0) == can_be_cleared
+  })
 }
