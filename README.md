@@ -32,14 +32,14 @@ At the end of its input (Ctrl-D), it finishes the targets and exits.
 |-|-|
 | 0 | The targets were reached, and every pump is confirmed stopped |
 | 1 | Every pump is confirmed stopped, but some are short of their targets |
-| 2 | It couldn't start: the plan is wrong, or another supervisor has this folder |
+| 2 | It couldn't start: the plan is wrong, another supervisor has this folder, or a pump that's no longer in the plan may still be on |
 | 3 | **A pump wasn't confirmed stopped, and may still be on** |
 | 101, 141 | Its output couldn't be written, or it had a bug. This replaces the codes above, so look in the log for `unconfirmed` pumps |
 
 ## The plan
 FOLDER/skid.json lists the `headers`, the `chemicals`, the `incompatible` pairs and the `pumps`, as [the demo's](demo/skid.json) does. A pump has a `name`, a `chemical`, a `header`, a stroke volume `stroke_ul`, the least time between strokes `stroke_ms`, and optionally a `target_ul`. `heartbeat_ms` is 250 unless you set it. A driver is killed if it misses four heartbeats, or takes as long to acknowledge a command.
 
-Each simulated pump keeps its switch and its stroke counter in FOLDER/pumps/NAME/state. src/protocol.stet describes the lines that a driver speaks.
+Each simulated pump keeps its switch and its stroke counter in FOLDER/pumps/NAME/state. A pump that's there and not in the plan has to be off before a run can start, and `tmp/main driver FOLDER/pumps/NAME < /dev/null` switches it off. src/protocol.stet describes the lines that a driver speaks.
 
 ## What's proved
 Of the supervisor's record of the pumps and its choice of commands (src/interlock.stet, src/pump.stet and src/skid.stet):

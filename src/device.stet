@@ -34,6 +34,22 @@ pub fn Device.perform(self, command: Command) -> Size {
   state.counter
 }
 
+// The name of a pump in `devices` that isn't one of `planned`, and isn't known to be off.
+pub fn find_stray(devices: Path, planned: [Text]) -> Text? {
+  entries = io.list(devices) catch io.Error { reason: :missing, .. } { return none }
+  for entry in entries {
+    if entry.stat.kind is :file or planned.has(entry.name) { continue }
+    if not is_off("{devices}/{entry.name}") { return entry.name }
+  }
+
+  none
+}
+
+// A pump that can't be read may be on, and so may one that still has a driver.
+fn is_off(folder: Path) -> Bool {
+  not (Device.open(folder).read().is_on catch _ { true })
+}
+
 fn Device.read(self) -> State {
   line = io.read(@file) catch io.Error { reason: :missing, .. } {
     return State { is_on: false, counter: 0 }

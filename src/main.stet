@@ -41,6 +41,7 @@ DriverOptions is cli.Cli { heartbeat as "--heartbeat TIME" }
 fn supervise(folder: Path) -> u8 {
   claim every supervisor.run returned ended { result == exit_code_for(ended) }
   claim if supervisor.run never called { result == 2 }
+  claim before supervisor.run { last device.find_stray returned none }
 
   source = io.read("{folder}/skid.json") catch e { return io.report(2, "skid: {e}") }
   wanted = plan.parse(source) catch e { return io.report(2, "skid: skid.json: {e}") }
@@ -52,10 +53,20 @@ fn supervise(folder: Path) -> u8 {
     return io.report(2, "skid: {e}")
   }
 
+  // The interlock knows only the plan's pumps, and an earlier run may have had others.
+  devices: Path = "{folder}/pumps"
+  stray = device.find_stray(devices, wanted.pumps.map(pump => copy pump.name[..])) catch e {
+    return io.report(2, "skid: {e}")
+  }
+
+  if stray is some(name) {
+    return io.report(2, "skid: the pump {name} isn't in the plan, and may still be on")
+  }
+
   // The margin is for killed drivers to be gone.
   grace = supervisor.shutdown_time(wanted) + 15s
   (ended, _) = sockets.until_signal([:int, :term, :hup], grace, () => {
-    with Log = logging.JsonLogger.new() { supervisor.run(wanted, "{folder}/pumps") }
+    with Log = logging.JsonLogger.new() { supervisor.run(wanted, devices) }
   })
 
   Console.print(console.status(ended))

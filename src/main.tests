@@ -97,7 +97,7 @@ test "a pump that was left on, and then taken out of the plan, keeps the skid fr
     write_file("plant/pumps/old-acid/state", "on 5\n")
     expect run_command("run plant") == CommandResult {
       exit_code: 2,
-      stderr: "skid: the pump \"old-acid\" isn't in the plan, and may still be on\n",
+      stderr: "skid: the pump old-acid isn't in the plan, and may still be on\n",
     }
 
     expect device("hypo") == "off 0"
