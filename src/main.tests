@@ -107,3 +107,18 @@ test "a pump that was left on, and then taken out of the plan, keeps the skid fr
     expect run_command("run plant").exit_code == 0 and device("old-acid") == "off 5"
   })
 }
+
+test "a pause of the supervisor's doesn't use up a shutdown's time" {
+  with_plant(demo, () => {
+    skid = start_command("run plant")
+    wait(580ms)
+    driver_of("acid", skid).signal(:stop)
+    skid.type_text("quit\n")
+    wait(100ms)
+    skid.signal(:stop)
+    wait(10s)
+    skid.signal(:cont)
+    expect skid.wait_for_exit(5s) == 1
+    expect devices() == ["off 5", "off 0", "off 3", "off 5"]
+  })
+}
