@@ -25,7 +25,7 @@
 - A run's strokes are how far the pump's counter has moved since its first acknowledgement. So a stroke that a lost driver made and never reported is acknowledged by the fresh driver's stop.
 - A driver is also killed for a line that isn't in the protocol, an acknowledgement that it didn't owe, a counter that goes backward, or a stroke that doesn't move the counter. So a pump whose counter is reset can't be confirmed stopped until the next run.
 - A driver's line that isn't believed is logged as `ignored`, and so is an acknowledgement that comes after its driver was killed. The log cuts a long line short.
-- Time for which the log holds up the supervisor isn't counted against a driver.
+- A hold-up of the supervisor's own, by its log or by Ctrl-Z, counts as at most one heartbeat against a driver or a shutdown. It doesn't wait for less than 5 ms at a time, so with a shorter heartbeat than that, both get longer than their usual time.
 - A driver is restarted half a second after it exits, however often it fails. A run whose input has ended keeps waiting for it.
 - A shutdown waits up to twelve heartbeats and a second for every pump to be confirmed stopped, and still replaces hung drivers meanwhile. A second Ctrl-C ends it at once.
 - A driver that loses its supervisor switches its pump off and exits. A pump has only one driver at a time.

@@ -10,6 +10,7 @@ import ./plan { Plan }
 import ./protocol
 import ./pump { Pump }
 import ./skid { Skid }
+import ./stopwatch { Stopwatch }
 import ./watchdog { Watchdog }
 
 // A driver that keeps failing mustn't be restarted in a tight loop.
@@ -35,9 +36,9 @@ type Supervisor {
   skid: Skid,
   links: List<Link>,
   drivers: children.Children<Size>,
-  // When the latest wait began. Drivers are judged as of then, so that a delay in this loop, such
-  // as a log that nobody reads, isn't held against them.
-  listened_at: MonotonicTime,
+  // A hold-up of this loop counts as one heartbeat, which leaves time to catch up with the drivers.
+  // That can take several waits, since one needn't read them all.
+  watch: Stopwatch,
   // The operator's input. It's none once that has ended, or the skid is halted.
   typed: streams.LineReader?,
 }
@@ -81,17 +82,17 @@ pub fn run(plan: Plan, devices: Path) -> Skid {
     skid: Skid.new(plan),
     links: plan.pumps.map(_ => Link {
       lines: new_reader(),
-      dog: Watchdog.new(plan.heartbeat_ms, now),
+      dog: Watchdog.new(plan.heartbeat_ms, 0s),
       launch_at: now,
       stroke_at: now,
     }),
     drivers: children.Children<Size>.new(protocol.max_line_bytes),
-    listened_at: now,
+    watch: Stopwatch.new(plan.heartbeat_ms, now),
     typed: streams.LineReader.new(system.no_limit),
   }
 
   supervisor.dose()
-  tasks.uncanceled(shutdown_time(plan), () => supervisor.stop_pumps())
+  tasks.uncanceled(forever, () => supervisor.stop_pumps(shutdown_time(plan)))
   supervisor.end_drivers()
   take supervisor.skid
 }
@@ -106,11 +107,12 @@ fn Supervisor.dose(edit self) {
   }
 }
 
-fn Supervisor.stop_pumps(edit self) {
+fn Supervisor.stop_pumps(edit self, time_allowed: Duration) {
   @halt()
-  while not tasks.is_canceled() and not @skid.is_all_stopped() {
+  deadline = @watch.elapsed + time_allowed
+  while @watch.elapsed < deadline and not @skid.is_all_stopped() {
     @act()
-    @wait()
+    @wait(deadline - @watch.elapsed)
   }
 }
 
@@ -123,16 +125,16 @@ fn Supervisor.halt(edit self) {
 fn Supervisor.act(edit self) {
   claim before Supervisor.send_next_command {
     every index, link in old @links {
-      if link.dog.fault(old @listened_at) is not none { Supervisor.kill(_, index) called }
+      if link.dog.fault((old @watch).elapsed) is not none { Supervisor.kill(_, index) called }
     }
   }
 
   claim before Supervisor.kill(_, index) {
-    index < (old @links).size and (old @links)[index].dog.fault(old @listened_at) is not none
+    index < (old @links).size and (old @links)[index].dog.fault((old @watch).elapsed) is not none
   }
 
   for index in 0..@links.size {
-    if @links[index].dog.fault(@listened_at) is some(fault) { @kill(index, reason_for(fault)) }
+    if @links[index].dog.fault(@watch.elapsed) is some(fault) { @kill(index, reason_for(fault)) }
   }
 
   for index in 0..@links.size {
@@ -145,7 +147,8 @@ fn Supervisor.act(edit self) {
   }
 
   // Commands are only written by the next wait, so a driver's time to answer starts after all this.
-  for index in asked { @links[index].dog.note_command(Clock.monotonic()) }
+  @watch.tick(Clock.monotonic())
+  for index in asked { @links[index].dog.note_command(@watch.elapsed) }
 }
 
 fn reason_for(fault: watchdog.Fault) -> KillReason {
@@ -156,13 +159,16 @@ fn reason_for(fault: watchdog.Fault) -> KillReason {
 }
 
 // Waits for news or for something to fall due, and takes in the news.
-fn Supervisor.wait(edit self) {
-  @listened_at = Clock.monotonic()
+fn Supervisor.wait(edit self, longest: Duration = forever) {
+  // However long it's held up, no more than one step counts against the drivers.
+  claim @watch.elapsed <= (old @watch).elapsed + (old @watch).longest_step
+
   has_input = @typed is not none
-  (_, input) = tasks.limit_waits(max(@time_until_due(), shortest_wait), () => {
+  (_, input) = tasks.limit_waits(max(min(@time_until_due(), longest), shortest_wait), () => {
     tasks.race(() => @drivers.wait(), () => read_input(has_input))
   })
 
+  @watch.tick(Clock.monotonic())
   while @drivers.next() is some(event) {
     match take event {
       :output(index, chunk) => @receive(index, chunk)
@@ -225,11 +231,11 @@ fn Supervisor.obey(edit self, line: [u8]) {
 
 fn Supervisor.time_until_due(self) -> Duration {
   now = Clock.monotonic()
-  var soonest = forever
+  var soonest = @watch.longest_step
   for index, link in @links {
     if link.launch_at is some(due) { soonest = min(soonest, due - now) }
     phase = @skid.pumps[index].phase
-    if phase is not :unattended { soonest = min(soonest, link.dog.deadline() - now) }
+    if phase is not :unattended { soonest = min(soonest, link.dog.deadline() - @watch.elapsed) }
     if phase is :feeding { soonest = min(soonest, link.stroke_at - now) }
   }
 
@@ -255,7 +261,7 @@ fn Supervisor.launch(edit self, index: Size) {
   if not @drivers.add(index, started) { panic("a pump's last driver has exited by now") }
   edit link = @links[index]
   link.lines = new_reader()
-  link.dog = Watchdog.new(@heartbeat, Clock.monotonic())
+  link.dog = Watchdog.new(@heartbeat, @watch.elapsed)
   link.launch_at = none
   link.has_had_driver = true
 }
@@ -359,7 +365,7 @@ fn Supervisor.accept(edit self, index: Size, line: [u8]) -> Bool {
   }
 
   match protocol.parse_message(line) else return false {
-    :beat => @links[index].dog.note_beat(Clock.monotonic())
+    :beat => @links[index].dog.note_beat(@watch.elapsed)
     :ack(ack) => {
       strokes_before = @skid.pumps[index].strokes
       if not @skid.acknowledge(index, ack) { return false }

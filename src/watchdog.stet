@@ -1,4 +1,4 @@
-// Decides when a driver is hung.
+// Decides when a driver is hung. Its times are readings of the supervisor's Stopwatch.
 
 // How many heartbeats in a row a driver has to miss. It has as long to acknowledge a command.
 const missed_beats = 4
@@ -7,9 +7,9 @@ pub type Fault = silent | unresponsive
 
 pub type Watchdog {
   patience: Duration,
-  heard_at: MonotonicTime,
+  heard_at: Duration,
   // When the command that's still to be acknowledged was sent.
-  asked_at: MonotonicTime? = none,
+  asked_at: Duration? = none,
 }
   // A heartbeat doesn't excuse an acknowledgement, and nothing else counts as a heartbeat.
   claim every method { @patience == old @patience }
@@ -18,19 +18,19 @@ pub type Watchdog {
 
 pub fn patience(heartbeat: Duration) -> Duration { heartbeat * missed_beats }
 
-pub fn Watchdog.new(heartbeat: Duration, now: MonotonicTime) -> Watchdog {
+pub fn Watchdog.new(heartbeat: Duration, now: Duration) -> Watchdog {
   claim result.patience == heartbeat * 4 and result.heard_at == now and result.asked_at is none
 
   Watchdog { patience: patience(heartbeat), heard_at: now }
 }
 
-pub fn Watchdog.note_beat(edit self, now: MonotonicTime) {
+pub fn Watchdog.note_beat(edit self, now: Duration) {
   claim @heard_at == now
 
   @heard_at = now
 }
 
-pub fn Watchdog.note_command(edit self, now: MonotonicTime) {
+pub fn Watchdog.note_command(edit self, now: Duration) {
   claim @asked_at == now
 
   @asked_at = now
@@ -43,11 +43,9 @@ pub fn Watchdog.note_ack(edit self) {
 }
 
 // When there will be a fault, unless the driver is heard from first.
-pub fn Watchdog.deadline(self) -> MonotonicTime {
-  min(@heard_at, @asked_at else @heard_at) + @patience
-}
+pub fn Watchdog.deadline(self) -> Duration { min(@heard_at, @asked_at else @heard_at) + @patience }
 
-pub fn Watchdog.fault(self, now: MonotonicTime) -> Fault? {
+pub fn Watchdog.fault(self, now: Duration) -> Fault? {
   claim (result == :silent) == (now >= @heard_at + @patience)
 
   // The loop sleeps until the deadline, so there's no fault before that, and always one from then.

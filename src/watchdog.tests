@@ -1,5 +1,5 @@
 test "a driver is hung once it has missed four heartbeats" {
-  start = Clock.monotonic()
+  start = 1m
   var dog = Watchdog.new(1s, start)
   dog.note_beat(start + 3s)
   expect dog.deadline() == start + 7s
@@ -8,7 +8,7 @@ test "a driver is hung once it has missed four heartbeats" {
 }
 
 test "heartbeats don't excuse a missing acknowledgement" {
-  start = Clock.monotonic()
+  start = 1m
   var dog = Watchdog.new(1s, start)
   dog.note_command(start + 1s)
   dog.note_beat(start + 4s)
@@ -21,7 +21,7 @@ test "heartbeats don't excuse a missing acknowledgement" {
 }
 
 test "acknowledgements don't excuse missing heartbeats" {
-  start = Clock.monotonic()
+  start = 1m
   var dog = Watchdog.new(1s, start)
   dog.note_command(start + 3s)
   dog.note_ack()
