@@ -122,3 +122,15 @@ test "a pause of the supervisor's doesn't use up a shutdown's time" {
     expect devices() == ["off 5", "off 0", "off 3", "off 5"]
   })
 }
+
+test "a pump that may be on is reported by the exit code, even if the output is closed" {
+  with_plant(demo, () => {
+    write_file("plant/pumps/acid/state", "ajar\n")
+    skid = start_command("run plant")
+    wait(1s)
+    skid.close_output()
+    skid.type_text(each("quit\n", "status\n"))
+    expect skid.wait_for_exit(1m) == 3
+    expect device("alum").starts_with("off")
+  })
+}
