@@ -43,6 +43,9 @@ fn supervise(folder: Path) -> u8 {
   claim if supervisor.run never called { result == 2 }
   claim before supervisor.run { last device.find_stray returned none }
 
+  // A print can end the program by itself, with an exit code that says nothing of the pumps.
+  claim never uses Console
+
   source = io.read("{folder}/skid.json") catch e { return io.report(2, "skid: {e}") }
   wanted = plan.parse(source) catch e { return io.report(2, "skid: skid.json: {e}") }
   _lock = io.lock("{folder}/lock", 0s) catch e {
