@@ -34,7 +34,7 @@ At the end of its input (Ctrl-D), it finishes the targets and exits.
 | 1 | Every pump is confirmed stopped, but some are short of their targets |
 | 2 | It couldn't start: the plan is wrong, another supervisor has this folder, or a pump that's no longer in the plan may still be on |
 | 3 | **A pump wasn't confirmed stopped, and may still be on** |
-| 101, 141 | Its output couldn't be written, or it had a bug. This replaces the codes above, so look in the log for `unconfirmed` pumps |
+| 101 | As 0, but the table couldn't be printed. Or it had a bug |
 
 ## The plan
 FOLDER/skid.json lists the `headers`, the `chemicals`, the `incompatible` pairs and the `pumps`, as [the demo's](demo/skid.json) does. A pump has a `name`, a `chemical`, a `header`, a stroke volume `stroke_ul`, the least time between strokes `stroke_ms`, and optionally a `target_ul`. `heartbeat_ms` is 250 unless you set it. A driver is killed if it misses four heartbeats, or takes as long to acknowledge a command.

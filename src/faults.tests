@@ -151,6 +151,15 @@ test "whatever happens to a device's file or its driver, the reported doses are 
     })
 
     exit_code = skid.wait_for_exit(2m)
+    if exit_code == 101 {
+      // The simulation refused the table itself.
+      expect Stdout.write_unbuffered.calls.any(
+        call => call.args.data == exact_report.bytes and call.result is :failed(_)
+      )
+      expect device("acid") == "off 2" and device("hypo") == "off 2"
+      return
+    }
+
     if skid.stdout().is_empty() {
       // The supervisor itself was killed, or couldn't start.
       expect exit_code is some(2 | 137)

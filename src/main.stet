@@ -5,6 +5,7 @@ import cli
 import io
 import logging
 import sockets
+import tasks
 import ./console
 import ./device { Device }
 import ./driver
@@ -38,13 +39,21 @@ type Heartbeat = Duration where it > 0s
 Invocation is cli.Cli
 DriverOptions is cli.Cli { heartbeat as "--heartbeat TIME" }
 
+// The runtime's own exit code for output that couldn't be written.
+const output_lost: u8 = 101
+
 fn supervise(folder: Path) -> u8 {
-  claim every supervisor.run returned ended { result == exit_code_for(ended) }
+  claim every supervisor.run returned ended {
+    result == exit_code_for(ended) or (result == output_lost and exit_code_for(ended) == 0)
+  }
+
+  claim if result == 0 { print_last returned true }
+  claim if result == output_lost { print_last returned false }
   claim if supervisor.run never called { result == 2 }
   claim before supervisor.run { last device.find_stray returned none }
 
   // A print can end the program by itself, with an exit code that says nothing of the pumps.
-  claim never uses Console
+  claim never uses Console except [Stdout.write_unbuffered]
 
   source = io.read("{folder}/skid.json") catch e { return io.report(2, "skid: {e}") }
   wanted = plan.parse(source) catch e { return io.report(2, "skid: skid.json: {e}") }
@@ -68,12 +77,24 @@ fn supervise(folder: Path) -> u8 {
 
   // The margin is for killed drivers to be gone.
   grace = supervisor.shutdown_time(wanted) + 15s
-  (ended, _) = sockets.until_signal([:int, :term, :hup], grace, () => {
-    with Log = logging.JsonLogger.new() { supervisor.run(wanted, devices) }
+  (exit_code, _) = sockets.until_signal([:int, :term, :hup], grace, () => {
+    ended = with Log = logging.JsonLogger.new() { supervisor.run(wanted, devices) }
+    is_printed = print_last("{console.status(ended)}\n")
+    code = exit_code_for(ended)
+    if code == 0 and not is_printed { output_lost } else { code }
   })
 
-  Console.print(console.status(ended))
-  exit_code_for(ended)
+  exit_code
+}
+
+// Returns false if the text couldn't be written. After a signal, a reader gets only a moment.
+fn print_last(text: Str) -> Bool {
+  if tasks.is_canceled() { tasks.uncanceled(2s, () => print(text)) } else { print(text) }
+}
+
+fn print(text: Str) -> Bool {
+  io.write_stdout(text) catch _ { return false }
+  true
 }
 
 fn exit_code_for(ended: Skid) -> u8 {

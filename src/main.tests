@@ -134,3 +134,12 @@ test "a pump that may be on is reported by the exit code, even if the output is 
     expect device("alum").starts_with("off")
   })
 }
+
+test "a run whose table is lost doesn't exit with 0" {
+  with_plant(demo, () => {
+    skid = start_command("run plant", piped_input: "")
+    skid.close_output()
+    expect skid.wait_for_exit(1m) == 101
+    expect devices() == ["off 20", "off 10", "off 12", "off 15"]
+  })
+}

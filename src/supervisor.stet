@@ -1,6 +1,7 @@
 // The event loop. It runs a driver for each pump, and carries the skid's commands to them.
 import children
 import exec
+import io
 import streams
 import system
 import tasks
@@ -215,17 +216,23 @@ fn Supervisor.obey(edit self, line: [u8]) {
   }
 
   request = console.parse(line, @skid.pumps) catch mistake {
-    return Console.print("error: {mistake.message}")
+    return @reply("error: {mistake.message}")
   }
 
   match request else return {
     :quit => @halt()
-    :status => Console.print(console.status(@skid))
+    :status => @reply(console.status(@skid))
     :target(index, microlitres) => {
       @skid.set_target(index, microlitres)
       journal.target(@skid.pumps[index])
-      Console.print("ok")
+      @reply("ok")
     }
+  }
+}
+
+fn Supervisor.reply(edit self, text: Str) {
+  io.write_stdout("{text}\n") catch e {
+    if e.reason is :closed { @halt() }
   }
 }
 
