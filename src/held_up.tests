@@ -1,6 +1,7 @@
-// These tests hold up the supervisor, as a log that nobody reads does, while its drivers run on.
+// These tests leave the supervisor's log or its output unread, while its drivers run on.
 import exec { Script }
 import sim { Sim }
+import tasks
 import server/scenarios { start_command, wait }
 import ./main
 import ./rig { device, driver_of, events, fake_next_driver }
@@ -8,6 +9,11 @@ import ./rig { device, driver_of, events, fake_next_driver }
 const rivals: Str = embed "../test/rivals.json"
 
 with scenarios
+
+// The acid makes one stroke, and then stays on.
+fn endless_feed() -> Text {
+  rivals.replace(`"target_ul": 500`, `"target_ul": 500000`).replace(": 100,", ": 60000,")
+}
 
 type StallingLog { lines_before_stall: Int }
 
@@ -29,13 +35,12 @@ shared port Countdown = Counter { tick }
 test "at whichever line the log stalls, only a hung driver is killed, and a quit stops every pump"
     with Countdown = Counter {} {
   lines_before_stall = each(0..24)
-  plan = rivals.replace(`"target_ul": 500`, `"target_ul": 500000`).replace(": 100,", ": 60000,")
   scenarios.run(
     () => {
       with Log = StallingLog { lines_before_stall } { main.main() }
     },
     autostart: false,
-    files: [("plant/skid.json", plan.bytes)],
+    files: [("plant/skid.json", endless_feed().bytes)],
     other_programs: _ => main.main(),
     () => {
       fake_next_driver("hypo", Script { runnable: false })
@@ -48,6 +53,56 @@ test "at whichever line the log stalls, only a hung driver is killed, and a quit
       log = events(skid.stderr())
       expect log.size <= 24
         and log.filter(event => event.ends_with("restart")) == ["hypo restart", "acid restart"]
+    },
+  )
+}
+
+// An output whose reader takes nothing before this time.
+type LateReader { reads_from: MonotonicTime }
+
+LateReader is Stdout {
+  forward write, flush
+
+  fn write_unbuffered(self, data: [u8], more_ms: Int) -> Stdout.write_unbuffered {
+    delay = @reads_from - Clock.monotonic()
+    if delay > 0s and tasks.sleep(delay) is not :woke { return :canceled }
+    Stdout.write_unbuffered(data, more_ms)
+  }
+}
+
+table Typed | line: Str       | reply_lines: Int {
+  status    | "status"        | 3
+  target    | "target hypo 0" | 1
+  mistake   | "dance"         | 1
+}
+
+type Session = List<Typed> where it.size <= 8
+
+test "whatever is typed while the output isn't read, the skid is supervised and no reply is lost" (
+  session: Session,
+) {
+  scenarios.run(
+    () => {
+      with Stdout = LateReader { reads_from: Clock.monotonic() + 1m } { main.main() }
+    },
+    autostart: false,
+    files: [("plant/skid.json", endless_feed().bytes)],
+    other_programs: _ => main.main(),
+    () => {
+      skid = start_command("run plant")
+      wait(500ms)
+      for typed in session { skid.type_text("{typed.line}\n") }
+      hung = driver_of("acid", skid)
+      hung.signal(:stop)
+      expect hung.wait_for_exit(1100ms) == 137
+      wait(1s)
+      expect device("acid") == "on 1"
+      skid.type_text("quit\n")
+      wait(100ms)
+      expect device("acid") == "off 1" and skid.stdout() == ""
+
+      expect skid.wait_for_exit(1m) == 1
+      expect skid.stdout().lines().size == session.sum(typed => typed.reply_lines) + 3
     },
   )
 }
