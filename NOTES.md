@@ -28,6 +28,7 @@
 - A hold-up of the supervisor's own, by its log or by Ctrl-Z, counts as at most one heartbeat against a driver or a shutdown. It doesn't wait for less than 5 ms at a time, so with a shorter heartbeat than that, both get longer than their usual time.
 - A driver is restarted half a second after it exits, however often it fails. A run whose input has ended keeps waiting for it.
 - A shutdown waits up to twelve heartbeats and a second for every pump to be confirmed stopped, and still replaces hung drivers meanwhile. A second Ctrl-C ends it at once.
+- Replies that nobody reads are kept, and don't hold up the skid. Past a mebibyte of them, typed lines wait too, even `quit`. At its end a run waits for them and its table to be read, but for only two seconds after a signal.
 - A reply to the operator that finds the output closed stops the skid, as `quit` does. One that a full disk refuses is lost, and the dosing goes on.
 - A driver that loses its supervisor switches its pump off and exits. A pump has only one driver at a time.
 - A header or a chemical that isn't listed in the plan is refused, and so are an unknown field, a repeated pump and a chemical that's incompatible with itself. Names have only lower-case letters, digits, _ and -.

@@ -70,6 +70,18 @@ LateReader is Stdout {
   }
 }
 
+fn with_late_reader(scene: fn()) {
+  scenarios.run(
+    () => {
+      with Stdout = LateReader { reads_from: Clock.monotonic() + 1m } { main.main() }
+    },
+    autostart: false,
+    files: [("plant/skid.json", endless_feed().bytes)],
+    other_programs: _ => main.main(),
+    scene,
+  )
+}
+
 table Typed | line: Str       | reply_lines: Int {
   status    | "status"        | 3
   target    | "target hypo 0" | 1
@@ -81,28 +93,36 @@ type Session = List<Typed> where it.size <= 8
 test "whatever is typed while the output isn't read, the skid is supervised and no reply is lost" (
   session: Session,
 ) {
-  scenarios.run(
-    () => {
-      with Stdout = LateReader { reads_from: Clock.monotonic() + 1m } { main.main() }
-    },
-    autostart: false,
-    files: [("plant/skid.json", endless_feed().bytes)],
-    other_programs: _ => main.main(),
-    () => {
-      skid = start_command("run plant")
-      wait(500ms)
-      for typed in session { skid.type_text("{typed.line}\n") }
-      hung = driver_of("acid", skid)
-      hung.signal(:stop)
-      expect hung.wait_for_exit(1100ms) == 137
-      wait(1s)
-      expect device("acid") == "on 1"
-      skid.type_text("quit\n")
-      wait(100ms)
-      expect device("acid") == "off 1" and skid.stdout() == ""
+  with_late_reader(() => {
+    skid = start_command("run plant")
+    wait(500ms)
+    for typed in session { skid.type_text("{typed.line}\n") }
+    hung = driver_of("acid", skid)
+    hung.signal(:stop)
+    expect hung.wait_for_exit(1100ms) == 137
+    wait(1s)
+    expect device("acid") == "on 1"
+    skid.type_text("quit\n")
+    wait(100ms)
+    expect device("acid") == "off 1" and skid.stdout() == ""
 
-      expect skid.wait_for_exit(1m) == 1
-      expect skid.stdout().lines().size == session.sum(typed => typed.reply_lines) + 3
-    },
-  )
+    expect skid.wait_for_exit(1m) == 1
+    expect skid.stdout().lines().size == session.sum(typed => typed.reply_lines) + 3
+  })
+}
+
+test "past a mebibyte of unread replies the input waits, and the skid is still supervised" {
+  with_late_reader(() => {
+    skid = start_command("run plant")
+    wait(500ms)
+    skid.type_text("{"status\n".repeat(7000)}quit\n")
+    wait(10s)
+    expect device("acid") == "on 1"
+    hung = driver_of("acid", skid)
+    hung.signal(:stop)
+    expect hung.wait_for_exit(1100ms) == 137
+
+    expect skid.wait_for_exit(1m) == 1 and device("acid") == "off 1"
+    expect skid.stdout().lines().size == 7001 * 3
+  })
 }

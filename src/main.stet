@@ -9,6 +9,7 @@ import tasks
 import ./console
 import ./device { Device }
 import ./driver
+import ./output { Replies }
 import ./plan
 import ./skid { Skid }
 import ./supervisor
@@ -47,13 +48,13 @@ fn supervise(folder: Path) -> u8 {
     result == exit_code_for(ended) or (result == output_lost and exit_code_for(ended) == 0)
   }
 
-  claim if result == 0 { print_last returned true }
-  claim if result == output_lost { print_last returned false }
+  claim if result == 0 { output.write_last returned true }
+  claim if result == output_lost { output.write_last returned false }
   claim if supervisor.run never called { result == 2 }
   claim before supervisor.run { last device.find_stray returned none }
 
-  // A print can end the program by itself, with an exit code that says nothing of the pumps.
-  claim never uses Console except [Stdout.write_unbuffered]
+  // Any other print could hold up the loop, or end the program with a code that hides a live pump.
+  claim never uses Console except [output.write_replies, output.write_last]
 
   source = io.read("{folder}/skid.json") catch e { return io.report(2, "skid: {e}") }
   wanted = plan.parse(source) catch e { return io.report(2, "skid: skid.json: {e}") }
@@ -78,23 +79,15 @@ fn supervise(folder: Path) -> u8 {
   // The margin is for killed drivers to be gone.
   grace = supervisor.shutdown_time(wanted) + 15s
   (exit_code, _) = sockets.until_signal([:int, :term, :hup], grace, () => {
-    ended = with Log = logging.JsonLogger.new() { supervisor.run(wanted, devices) }
-    is_printed = print_last("{console.status(ended)}\n")
-    code = exit_code_for(ended)
-    if code == 0 and not is_printed { output_lost } else { code }
+    with Log = logging.JsonLogger.new(), Replies = output.Backlog.new() {
+      (ended, _) = tasks.all(() => supervisor.run(wanted, devices), () => output.write_replies())
+      is_printed = output.write_last(console.status(ended))
+      code = exit_code_for(ended)
+      if code == 0 and not is_printed { output_lost } else { code }
+    }
   })
 
   exit_code
-}
-
-// Returns false if the text couldn't be written. After a signal, a reader gets only a moment.
-fn print_last(text: Str) -> Bool {
-  if tasks.is_canceled() { tasks.uncanceled(2s, () => print(text)) } else { print(text) }
-}
-
-fn print(text: Str) -> Bool {
-  io.write_stdout(text) catch _ { return false }
-  true
 }
 
 fn exit_code_for(ended: Skid) -> u8 {

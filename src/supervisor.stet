@@ -1,12 +1,12 @@
 // The event loop. It runs a driver for each pump, and carries the skid's commands to them.
 import children
 import exec
-import io
 import streams
 import system
 import tasks
 import ./console
 import ./journal { KillReason }
+import ./output { Replies }
 import ./plan { Plan }
 import ./protocol
 import ./pump { Pump }
@@ -95,6 +95,7 @@ pub fn run(plan: Plan, devices: Path) -> Skid {
   supervisor.dose()
   tasks.uncanceled(forever, () => supervisor.stop_pumps(shutdown_time(plan)))
   supervisor.end_drivers()
+  Replies.end()
   take supervisor.skid
 }
 
@@ -195,7 +196,7 @@ fn Supervisor.wait(edit self, longest: Duration = forever) {
 
 // An input that has ended would be ready in every round, so it's left alone from then on.
 fn read_input(has_input: Bool) -> Stdin.read {
-  if has_input { return Stdin.read(4096) }
+  if has_input and output.wait_for_room() { return Stdin.read(4096) }
   _ = tasks.sleep(forever)
   :canceled
 }
@@ -216,23 +217,17 @@ fn Supervisor.obey(edit self, line: [u8]) {
   }
 
   request = console.parse(line, @skid.pumps) catch mistake {
-    return @reply("error: {mistake.message}")
+    return Replies.add("error: {mistake.message}")
   }
 
   match request else return {
     :quit => @halt()
-    :status => @reply(console.status(@skid))
+    :status => Replies.add(console.status(@skid))
     :target(index, microlitres) => {
       @skid.set_target(index, microlitres)
       journal.target(@skid.pumps[index])
-      @reply("ok")
+      Replies.add("ok")
     }
-  }
-}
-
-fn Supervisor.reply(edit self, text: Str) {
-  io.write_stdout("{text}\n") catch e {
-    if e.reason is :closed { @halt() }
   }
 }
 

@@ -1,0 +1,64 @@
+// Standard output, whose reader may be slow or gone. Neither may get in the way of the pumps, so
+// replies to the operator are written by a task of their own.
+import io
+import tasks
+
+// Past this, the operator's input waits for the reader, so that replies can't fill the memory.
+const max_backlog_bytes = 1 << 20
+
+pub type Backlog { unwritten: List<u8> = [], has_ended: Bool = false, changed: tasks.Notify }
+
+pub shared port Replies = Backlog { add, end, remove, pending, has_room, has_news, changes }
+
+pub fn Backlog.new() -> Backlog { Backlog { changed: tasks.Notify.new() } }
+
+fn Backlog.add(edit self, text: Str) {
+  @unwritten.extend("{text}\n")
+  @changed.wake_all()
+}
+
+// Says that there will be no more replies.
+fn Backlog.end(edit self) {
+  @has_ended = true
+  @changed.wake_all()
+}
+
+fn Backlog.remove(edit self, bytes: Size) {
+  @unwritten.remove_range(0, bytes)
+  @changed.wake_all()
+}
+
+fn Backlog.pending(self) -> List<u8> { @unwritten }
+fn Backlog.has_room(self) -> Bool { @unwritten.size < max_backlog_bytes }
+fn Backlog.has_news(self) -> Bool { @has_ended or not @unwritten.is_empty() }
+fn Backlog.changes(self) -> tasks.Notify { @changed }
+
+// Returns false if the task was canceled first.
+pub fn wait_for_room() -> Bool { Replies.changes().wait_until(() => Replies.has_room()) }
+
+// Writes the replies until they've ended, or the task is canceled. If the reader has gone, it
+// cancels the tasks beside it.
+pub fn write_replies() {
+  while not tasks.is_canceled() and Replies.changes().wait_until(() => Replies.has_news()) {
+    text = Replies.pending()
+    if text.is_empty() { return }
+    match Stdout.write_unbuffered(text, 0) {
+      :failed(:closed) => return tasks.cancel_siblings()
+      :done | :failed(_) | :malformed => Replies.remove(text.size)
+      :torn(written) => Replies.remove(written)
+      :timed_out | :canceled => {}
+    }
+  }
+}
+
+// Writes any replies that are left, and then this text. It waits for the reader, but only for a
+// moment after a signal. Returns false if they couldn't be written.
+pub fn write_last(text: Str) -> Bool {
+  Replies.add(text)
+  if tasks.is_canceled() { tasks.uncanceled(2s, write_pending) } else { write_pending() }
+}
+
+fn write_pending() -> Bool {
+  io.write_stdout(Replies.pending()) catch _ { return false }
+  true
+}
