@@ -39,3 +39,14 @@ test "names and numbers are checked" {
   )
   expect parse(demo.replace(good, bad)) fails json.Error { .. }
 }
+
+test "a time under a millisecond is refused" {
+  expect parse(demo.replace(`"pumps"`, `"heartbeat_ms": 0.25, "pumps"`)) fails json.Error { .. }
+  expect parse(demo.replace(`"stroke_ms": 200`, `"stroke_ms": 0.2`)) fails json.Error { .. }
+  expect parse(demo.replace(`"stroke_ms": 200`, `"stroke_ms": 1`)).pumps[2].stroke_ms == 1ms
+}
+
+test "a pump's name has to fit a folder's" {
+  expect parse(demo.replace("trim", "t".repeat(255))).pumps[3].name.size == 255
+  expect parse(demo.replace("trim", "t".repeat(256))) fails json.Error { .. }
+}
