@@ -234,3 +234,20 @@ test "the plan's heartbeat sets both how often a driver beats and how long it ma
     expect hung.wait_for_exit(heartbeat + 30ms) == 137
   })
 }
+
+type Microseconds = Int where 0 <= it <= 3000
+type NameSize = Int where 1 <= it <= 400
+
+test "a plan is either refused or has drivers that can start" (
+  heartbeat: Microseconds,
+  name_size: NameSize,
+) {
+  name = "t".repeat(name_size)
+  setting = "\"heartbeat_ms\": {F64(heartbeat) / 1000.0}, \"pumps\""
+  with_plant(demo.replace("trim", name).replace(`"pumps"`, setting), () => {
+    skid = start_command("run plant")
+    wait(50ms)
+    expect not skid.stderr().contains("complaint")
+    expect skid.exit_code() == 2 or skid.stderr().contains("launch")
+  })
+}
