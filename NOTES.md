@@ -31,6 +31,6 @@
 - Replies that nobody reads are kept, and don't hold up the skid. Past a mebibyte of them, typed lines wait too, even `quit`. At its end a run waits for them and its table to be read, but for only two seconds after a signal.
 - A reply to the operator that finds the output closed stops the skid, as `quit` does. One that a full disk refuses is lost, and the dosing goes on.
 - A driver that loses its supervisor switches its pump off and exits. A pump has only one driver at a time.
-- A header or a chemical that isn't listed in the plan is refused, and so are an unknown field, a repeated pump and a chemical that's incompatible with itself. Names have only lower-case letters, digits, _ and -.
+- A header or a chemical that isn't listed in the plan is refused, and so are an unknown field, a repeated pump and a chemical that's incompatible with itself. Names have only lower-case letters, digits, _ and -, and a pump's has at most 255 of them. A time has to be at least 1 ms.
 - The plan, with its table, is read once. Only targets can change during a run.
 - `stroke_ms` counts from the acknowledgement that reports a stroke. So strokes are apart by that and the time that the driver takes, and lost time isn't made up. A run's first stroke doesn't wait for an earlier run's last.

@@ -3,18 +3,21 @@ import json { Json }
 import time
 import ./interlock { Table }
 
-// A name is one word at the console, and a pump's name is also its device's folder.
+// A name is one word at the console.
 pub type Name = Text where is_name(it), "must be lower-case letters, digits, _ and -"
 
 fn is_name(text: Str) -> Bool {
   not text.is_empty() and text.bytes.all(b => b is 'a'..='z' | '0'..='9' | '_' | '-')
 }
 
+// A pump's name is also its device's folder.
+pub type PumpName = Name where it.size <= 255, "can't be over 255 characters"
+
 pub type StrokeVolume = Size where it >= 1
-pub type Interval = time.Milliseconds where it > 0s, "must be at least 1"
+pub type Interval = time.Milliseconds where it >= 1ms, "must be at least 1"
 
 pub data PumpPlan {
-  name: Name,
+  name: PumpName,
   chemical: Name,
   header: Name,
   stroke_ul: StrokeVolume,
