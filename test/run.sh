@@ -25,7 +25,7 @@ expect_state() {
 }
 
 # Starts a supervisor on two new pumps that clash, and waits until the acid is feeding. That has no
-# end in sight until a line to descriptor 3 lowers its target.
+# end in sight until a line to descriptor 3 lowers its target. The supervisor leads a process group.
 start_supervisor() {
   rm -rf plant log input
   mkdir plant
@@ -41,7 +41,7 @@ start_supervisor() {
 }
 PLAN
   mkfifo input
-  "$PROGRAM" run plant < input > out 2> log &
+  setsid "$PROGRAM" run plant < input > out 2> log &
   supervisor=$!
   exec 3> input
   wait_for log '"msg":"ack","pump":"acid","command":"stroke"'
@@ -87,6 +87,13 @@ start_supervisor
 kill -TERM "$supervisor"
 expect_exit 1
 grep -q '^off' plant/pumps/acid/state || fail "SIGTERM left the acid on"
+
+# A terminal signals the whole group. That mustn't cost the supervisor the drivers that it needs.
+start_supervisor
+kill -HUP "-$supervisor"
+expect_exit 1
+grep -q '^off' plant/pumps/acid/state || fail "SIGHUP left the acid on"
+if grep -E '"msg":"(exit|restart)"' log; then fail "the signal reached a driver"; fi
 
 # If the supervisor is killed, the driver switches its pump off.
 start_supervisor

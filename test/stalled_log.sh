@@ -22,3 +22,11 @@ awk 'BEGIN {
 
 [ "$(grep -Ec ' 3 +300 +300  done$' out)" = 10 ] || { cat out; exit 1; }
 if grep '"msg":"restart"' log; then exit 1; fi
+
+# With another size of pipe, the stall would come elsewhere or not at all.
+awk -F'"' '
+  { split(substr($4, 12, 12), time, ":"); now = time[1] * 3600 + time[2] * 60 + time[3] }
+  last == "command" && $12 == "command" && (now - then + 86400) % 86400 >= 2 { has_stalled = 1 }
+  { then = now; last = $12 }
+  END { exit !has_stalled }
+' log || echo "the log didn't stall between two commands on this machine" > "$SKIP_FILE"
