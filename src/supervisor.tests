@@ -251,3 +251,16 @@ test "a plan is either refused or has drivers that can start" (
     expect skid.exit_code() == 2 or skid.stderr().contains("launch")
   })
 }
+
+test "hung drivers are killed on time even if none is left to wake the supervisor" {
+  with_plant(demo, () => {
+    skid = start_command("run plant")
+    wait(10s)
+    hung = ["acid", "hypo", "alum", "trim"].map(pump => driver_of(pump, skid))
+    for driver in hung { driver.signal(:stop) }
+    wait(745ms)
+    expect hung.all(driver => driver.exit_code() is none)
+    wait(290ms)
+    expect hung.all(driver => driver.exit_code() == 137)
+  })
+}
