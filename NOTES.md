@@ -6,7 +6,9 @@
 - **What if an idle pump's driver hangs while an incompatible chemical is feeding?** SPEC.md says that the idle pump now counts as feeding, and nothing can prevent that. The running feed is stopped at once, and resumes when a fresh driver has confirmed the stop. So one driver that never comes back holds up every feed that conflicts with its pump.
 - **Should a target outlast the supervisor?** SPEC.md doesn't say so. Each run counts from zero, so running again after a crash doses the whole of each target again, unless the operator lowers it first.
 - **Is `stroke_ms` a limit or a rate?** SPEC.md has no pace at all. It's kept as a limit, so a pump whose driver takes 10 ms over a stroke, with a `stroke_ms` of 100, strokes every 110 ms. Keeping the rate would let a late stroke be followed at once by the next.
-- **Should dosing stop if the log can't be written?** It doesn't now. The log is standard error, and lines that a full disk refuses are lost. A pipe that nobody reads holds up the supervisor, and no stroke is made meanwhile.
+- **Should dosing stop if the log can't be written?** It doesn't now. The log is standard error. If its disk is full or its pipe is closed, the lines are lost, the run can still exit with 0, and nothing tells the operator. The alternative is to stop the skid at the first lost line.
+- **Which comes first when nobody reads the log: the log, or the pumps?** Now it's the log. A full pipe, or Ctrl-S on a terminal that shows the log, holds up the supervisor. No stroke is made and no feed starts, but pumps that are on stay on, a hung driver isn't killed and `quit` isn't heard. A signal is obeyed after 5 s, and lines are then lost. The alternative is to drop lines and carry on. A log that goes to a file avoids the choice.
+- **May a pump's chemical or header change between runs?** The new plan is believed. So a pump that was left on holds up only the feeds that clash with it under that plan. The alternative is to start no feed until every pump has been confirmed stopped once, so that one broken pump would hold up the whole skid.
 
 ## Rules that must always hold
 1. Two incompatible chemicals are never both enabled on one header.
@@ -32,5 +34,6 @@
 - A reply to the operator that finds the output closed stops the skid, as `quit` does. One that a full disk refuses is lost, and the dosing goes on.
 - A driver that loses its supervisor switches its pump off and exits. A pump has only one driver at a time.
 - A header or a chemical that isn't listed in the plan is refused, and so are an unknown field, a repeated pump and a chemical that's incompatible with itself. Names have only lower-case letters, digits, _ and -, and a pump's has at most 255 of them. A time has to be at least 1 ms.
+- A typed line has no limit on its length, so an input that never ends its line uses more and more memory.
 - The plan, with its table, is read once. Only targets can change during a run.
 - `stroke_ms` counts from the acknowledgement that reports a stroke. So strokes are apart by that and the time that the driver takes, and lost time isn't made up. A run's first stroke doesn't wait for an earlier run's last.

@@ -34,7 +34,8 @@ At the end of its input (Ctrl-D), it finishes the targets and exits.
 | 1 | Every pump is confirmed stopped, but some are short of their targets |
 | 2 | It couldn't start: the plan is wrong, another supervisor has this folder, or a pump that's no longer in the plan may still be on |
 | 3 | **A pump wasn't confirmed stopped, and may still be on** |
-| 101 | As 0, but the table couldn't be printed. Or it had a bug |
+| 101 | It would have been 0, but the output couldn't be written. Or the supervisor had a bug, which the log shows, and no stop is confirmed |
+| 128 and up | It was killed, as by a second Ctrl-C. Its drivers then switch their pumps off, but no stop is confirmed |
 
 ## The plan
 FOLDER/skid.json lists the `headers`, the `chemicals`, the `incompatible` pairs and the `pumps`, as [the demo's](demo/skid.json) does. A pump has a `name`, a `chemical`, a `header`, a stroke volume `stroke_ul`, the least time between strokes `stroke_ms`, and optionally a `target_ul`. `heartbeat_ms` is 250 unless you set it. A driver is killed if it misses four heartbeats, or takes as long to acknowledge a command.
@@ -51,16 +52,18 @@ Of the supervisor's record of the pumps and its choice of commands (src/interloc
 - A stroke is commanded only if it fits within the target, on top of the acknowledged ones. The target is the plan's until it's set anew.
 - Once the skid is halted it stays so, and no pump is told to start or stroke.
 
-Of the steps of the loop (src/supervisor.stet and src/watchdog.stet):
+Of the steps of the loop (src/supervisor.stet, src/watchdog.stet and src/stopwatch.stet):
 - A driver is sent exactly the commands that were chosen for its pump. The record is given only acknowledgements that were read from a driver's line, and targets that were read from a typed one.
 - A pump's driver counts as lost from the moment that it's killed for a fault, or its exit is noted. Only a newly started process counts as a fresh one.
 - A driver counts as hung if, and only if, four intervals have passed since its last noted heartbeat, or since a noted command that it still owes. Each round kills those that it finds hung, before it sends any command.
+- The stopwatch that times those intervals counts a short step in full, and a hold-up of any length as one step. That a step is one heartbeat, and leaves time to catch up with the drivers, is only tested.
 - After an acknowledgement that reports a stroke, that pump's next isn't commanded for `stroke_ms`. Nothing shortens that wait, not even a restart.
 - Each command, believed acknowledgement, refused line, kill for a fault and start of a driver is handed to the log.
 
 Of the command (src/main.stet, src/plan.stet and src/console.stet):
 - Once its JSON has been read, a plan is accepted if, and only if, it lists every header and chemical that it uses, repeats no pump, and has no chemical that's incompatible with itself. A run keeps that plan's pumps and table to its end.
-- A run's exit code is 0, 1 or 3 as the table above says, and always 3 if a pump is still enabled.
+- A run's exit code is 0, 1 or 3 as the table above says, and always 3 if a pump is still enabled. Output that can't be written turns a 0 into 101, and changes no other code.
+- A run starts only after a search has found no unplanned pump that may be on. The search itself is only tested.
 - The word for a pump's state says that it's feeding, or counts as feeding, unless its stop is confirmed.
 
 The proofs stop in three places. They take a driver's word for what its pump did. They cover the calls that return, so they don't show that the loop gets anywhere, or never panics. And the program checks at run time, by a panic, that a pump's position is in range and that it has only one driver.
@@ -70,8 +73,8 @@ The rest is:
 - the loop that ties those steps together: passing each driver's output and exit to the right step, telling the watchdog of commands, heartbeats and the time, waking when something is due, restarting, and shutting down
 - the plan's JSON, the protocol's lines, the drivers and the simulated pumps
 - what the log's entries say, and that it has the kills at shutdown and the lines after one that's too long
-- the rest of the printed table, including its doses
+- the rest of the printed table, including its doses, and that replies are all written without holding up the loop
 
-src/faults.tests runs the whole program with hung and killed drivers, changing targets, crashes and failing disks. With fake pumps, it checks at every simulated step that the header isn't mixed, and afterward that each start followed the other feed's stop acknowledgement. Three of its four tests check that the reported doses are what the pumps really gave. Two of its simulations try most of their single faults, and not all. The scripts in test/ use real processes and signals, a log that nobody reads, and a skid of 100 pumps.
+src/faults.tests runs the whole program with hung and killed drivers, changing targets, crashes and failing disks. With fake pumps, it checks at every simulated step that the header isn't mixed, and afterward that each start followed the other feed's stop acknowledgement. Three of its tests check that the reported doses are what the pumps really gave, and another tries what an earlier run may have left. Two of its simulations try most of their single faults, and not all. src/held_up.tests stalls the log at each line of a run, and leaves the output unread. The scripts in test/ use real processes and signals, a log and an output that nobody reads, and a skid of 100 pumps.
 
 NOTES.md has the open questions and the finer rules.
