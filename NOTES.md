@@ -1,14 +1,7 @@
 # Notes
 
 ## Open questions
-- **What hardware do the drivers drive?** SPEC.md names none, so each pump is simulated by a file. It stays switched on if its driver dies, and it has a stroke counter that a fresh driver can read. A real pump needs such a counter too, or a stroke that's cut off by a restart could be repeated.
-- **Does a header need flushing between incompatible chemicals?** SPEC.md only forbids enabling both at once, so the second starts as soon as the first is confirmed stopped.
-- **What if an idle pump's driver hangs while an incompatible chemical is feeding?** SPEC.md says that the idle pump now counts as feeding, and nothing can prevent that. The running feed is stopped at once, and resumes when a fresh driver has confirmed the stop. So one driver that never comes back holds up every feed that conflicts with its pump.
-- **Should a target outlast the supervisor?** SPEC.md doesn't say so. Each run counts from zero, so running again after a crash doses the whole of each target again, unless the operator lowers it first.
-- **Is `stroke_ms` a limit or a rate?** SPEC.md has no pace at all. It's kept as a limit, so a pump whose driver takes 10 ms over a stroke, with a `stroke_ms` of 100, strokes every 110 ms. Keeping the rate would let a late stroke be followed at once by the next.
 - **Should dosing stop if the log can't be written?** It doesn't now. The log is standard error. If its disk is full or its pipe is closed, the lines are lost, the run can still exit with 0, and nothing tells the operator. The alternative is to stop the skid at the first lost line.
-- **Which comes first when nobody reads the log: the log, or the pumps?** Now it's the log. A full pipe, or Ctrl-S on a terminal that shows the log, holds up the supervisor. No stroke is made and no feed starts, but pumps that are on stay on, a hung driver isn't killed and `quit` isn't heard. A signal is obeyed after 5 s, and lines are then lost. The alternative is to drop lines and carry on. A log that goes to a file avoids the choice.
-- **May a pump's chemical or header change between runs?** The new plan is believed. So a pump that was left on holds up only the feeds that clash with it under that plan. The alternative is to start no feed until every pump has been confirmed stopped once, so that one broken pump would hold up the whole skid.
 
 ## Rules that must always hold
 1. Two incompatible chemicals are never both enabled on one header.
@@ -21,12 +14,18 @@
 8. Within a run, a pump's strokes are at least `stroke_ms` apart, even if its driver is late or is restarted.
 
 ## Other rules
+- A file with a switch and a stroke counter stands for each pump. It stays switched on if its driver dies, and a fresh driver can read its counter. A real pump needs such a counter too, or a stroke that's cut off by a restart could be repeated.
+- A header isn't flushed. A feed starts as soon as those that clash with it are confirmed stopped.
+- Each run counts from zero, so running again after a crash doses the whole of each target again, unless the operator lowers it first.
+- An idle pump's hung driver pauses the feeds that clash with that pump, until a fresh driver has confirmed the stop. One that never comes back holds them up for good.
+- If a pump's chemical or header changes between runs, the new plan is believed. So a pump that was left on holds up only the feeds that clash with it under that plan.
 - At the start of a run every pump counts as feeding, since an earlier run may have left it on.
 - A run is refused while a pump that isn't in its plan is on, can't be read or still has a driver, since its chemical and header are unknown. Deleting its folder says that the pump is gone.
 - A feed keeps its header until it reaches its target or is stopped. If two that clash could both start, the earlier one in the plan does.
 - A run's strokes are how far the pump's counter has moved since its first acknowledgement. So a stroke that a lost driver made and never reported is acknowledged by the fresh driver's stop.
 - A driver is also killed for a line that isn't in the protocol, an acknowledgement that it didn't owe, a counter that goes backward, or a stroke that doesn't move the counter. So a pump whose counter is reset can't be confirmed stopped until the next run.
 - A driver's line that isn't believed is logged as `ignored`, and so is an acknowledgement that comes after its driver was killed. The log cuts a long line short.
+- A log that nobody reads, as with a full pipe or Ctrl-S, holds up the supervisor. No stroke is made and no feed starts, but pumps that are on stay on, a hung driver isn't killed and `quit` isn't heard. No line is lost until a signal, which still ends the run: it's obeyed within 5 s, and lines are then dropped.
 - A hold-up of the supervisor's own, by its log or by Ctrl-Z, counts as at most one heartbeat against a driver or a shutdown. It doesn't wait for less than 5 ms at a time, so with a shorter heartbeat than that, both get longer than their usual time.
 - A driver is restarted half a second after it exits, however often it fails. A run whose input has ended keeps waiting for it.
 - A shutdown waits up to twelve heartbeats and a second for every pump to be confirmed stopped, and still replaces hung drivers meanwhile. A second Ctrl-C ends it at once.
@@ -36,4 +35,4 @@
 - A header or a chemical that isn't listed in the plan is refused, and so are an unknown field, a repeated pump and a chemical that's incompatible with itself. Names have only lower-case letters, digits, _ and -, and a pump's has at most 255 of them. A time has to be at least 1 ms.
 - A typed line has no limit on its length, so an input that never ends its line uses more and more memory.
 - The plan, with its table, is read once. Only targets can change during a run.
-- `stroke_ms` counts from the acknowledgement that reports a stroke. So strokes are apart by that and the time that the driver takes, and lost time isn't made up. A run's first stroke doesn't wait for an earlier run's last.
+- `stroke_ms` is a limit, and not a rate. It counts from the acknowledgement that reports a stroke. So strokes are apart by that and the time that the driver takes, and lost time isn't made up. A run's first stroke doesn't wait for an earlier run's last.
