@@ -1,8 +1,25 @@
 // The log of what passes between the supervisor and its drivers.
 import exec
 import logging
+import runtime
 import ./protocol { Ack, Command }
 import ./pump { Pump }
+
+// A write to the log has no result, but the runtime counts the lines that weren't written whole.
+// This is a port so that a test can lose lines, which a simulated log never does.
+pub port LostLines {
+  count() -> Int
+}
+
+default LostLines = RuntimeCount {}
+
+type RuntimeCount {}
+
+RuntimeCount is LostLines {
+  fn count(self) -> Int {
+    runtime.read(:log_lost) else panic("a native program counts them")
+  }
+}
 
 pub fn command(pump: Pump, sent: Command) {
   write(:info, "command", pump, [("command", "{sent.name}")])

@@ -9,6 +9,7 @@ import tasks
 import ./console
 import ./device { Device }
 import ./driver
+import ./journal
 import ./output { Replies }
 import ./plan
 import ./skid { Skid }
@@ -49,6 +50,12 @@ fn supervise(folder: Path) -> u8 {
   }
 
   claim if result == 0 { output.write_last returned true }
+
+  // The harm: a run seems to have gone well, and its record has a gap.
+  claim if result == 0 {
+    after logging.log returned _ { journal.LostLines.count returned 0 }
+  }
+
   claim if result == output_lost { output.write_last returned false }
   claim if supervisor.run never called { result == 2 }
   claim before supervisor.run { last device.find_stray returned none }

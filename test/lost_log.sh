@@ -42,3 +42,37 @@ expect_loss "a reader that left"
 
 [ "$(cat plant/pumps/*/state | xargs)" = "off 60 off 36 off 30 off 45" ] ||
   fail "three runs didn't give three times the doses"
+
+# A limit on the log's size stands for a disk that fills. It moves by less than a line at a time, so
+# it cuts each line short, and at last leaves room for the whole log.
+new_plant test/rivals.json
+run 2> log
+cp out table
+lines=$(wc -l < log)
+size=$(wc -c < log)
+for room in $(seq 0 80 "$size") $((size - 20)) $((size + 20)); do
+  new_plant test/rivals.json
+  head -c $((8 * 512 - room)) /dev/zero > log
+  (ulimit -f 8 && run 2>> log)
+  if [ "$(wc -l < log)" -lt "$lines" ]; then
+    expect_loss "room for $room bytes"
+  else
+    [ "$(cat code)" = 0 ] && cmp out table || fail "room for $room bytes: a false alarm"
+  fi
+done
+
+# Nobody reads the log from here on, so after a signal its last lines are dropped.
+new_plant test/rivals.json
+mkfifo input pipe
+exec 3<> input 4<> pipe
+"$PROGRAM" run plant < input > out 2> pipe &
+supervisor=$!
+trap 'kill -KILL $supervisor 2> /dev/null || true' EXIT
+timeout 30 head -$((lines - 2)) <&4 > log
+dd if=/dev/zero of=pipe oflag=nonblock bs=1 2> /dev/null || true
+kill -TERM "$supervisor"
+code=0
+wait "$supervisor" || code=$?
+trap - EXIT
+echo "$code" > code
+expect_loss "lines that were dropped after a signal"
