@@ -1,7 +1,7 @@
 # Notes
 
 ## Open questions
-- **Should dosing stop if the log can't be written?** It doesn't now. The log is standard error. If its disk is full or its pipe is closed, the lines are lost, the run can still exit with 0, and nothing tells the operator. The alternative is to stop the skid at the first lost line.
+None.
 
 ## Rules that must always hold
 1. Two incompatible chemicals are never both enabled on one header.
@@ -10,8 +10,9 @@
 4. A pump's reported dose is its acknowledged strokes times its stroke volume, in whole microlitres.
 5. A pump is never told to dose past its target, even across restarts of its driver.
 6. A driver that misses its heartbeats is killed and restarted.
-7. Every command, acknowledgement, kill and restart is in the log, with its pump.
+7. Every command, acknowledgement, kill and restart is written to the log, with its pump. A run that exits with 0 has lost none of them.
 8. Within a run, a pump's strokes are at least `stroke_ms` apart, even if its driver is late or is restarted.
+9. A lost log alone changes no dose, and never hides that a pump may still be on.
 
 ## Other rules
 - A file with a switch and a stroke counter stands for each pump. It stays switched on if its driver dies, and a fresh driver can read its counter. A real pump needs such a counter too, or a stroke that's cut off by a restart could be repeated.
@@ -25,7 +26,9 @@
 - A run's strokes are how far the pump's counter has moved since its first acknowledgement. So a stroke that a lost driver made and never reported is acknowledged by the fresh driver's stop.
 - A driver is also killed for a line that isn't in the protocol, an acknowledgement that it didn't owe, a counter that goes backward, or a stroke that doesn't move the counter. So a pump whose counter is reset can't be confirmed stopped until the next run.
 - A driver's line that isn't believed is logged as `ignored`, and so is an acknowledgement that comes after its driver was killed. The log cuts a long line short.
-- A log that nobody reads, as with a full pipe or Ctrl-S, holds up the supervisor. No stroke is made and no feed starts, but pumps that are on stay on, a hung driver isn't killed and `quit` isn't heard. No line is lost until a signal, which still ends the run: it's obeyed within 5 s, and lines are then dropped.
+- A log that nobody reads, as with a full pipe or Ctrl-S, holds up the supervisor. No stroke is made and no feed starts, but pumps that are on stay on, a hung driver isn't killed and `quit` isn't heard. No line is lost until a signal, which still ends the run: it's obeyed within 5 s, and lines are then dropped. Those count as lost.
+- The warning of a lost log is a reply like any other, so it follows those that are still unread. If the log recovers, its next line says how many were lost.
+- The message of a run that can't start isn't a line of the log. If it's lost there's no warning, and the exit code is still 2.
 - A hold-up of the supervisor's own, by its log or by Ctrl-Z, counts as at most one heartbeat against a driver or a shutdown. It doesn't wait for less than 5 ms at a time, so with a shorter heartbeat than that, both get longer than their usual time.
 - A driver is restarted half a second after it exits, however often it fails. A run whose input has ended keeps waiting for it.
 - A shutdown waits up to twelve heartbeats and a second for every pump to be confirmed stopped, and still replaces hung drivers meanwhile. A second Ctrl-C ends it at once.

@@ -18,6 +18,8 @@ A pump makes only the whole strokes that fit within its target. **Each run count
 
 The log goes to standard error as lines of JSON, with every command, acknowledgement, kill and restart, and its pump. It has each driver's pid, so you can hang one with `kill -STOP` and watch it be replaced.
 
+If a line of the log can't be written whole, as on a full disk or a closed pipe, dosing goes on and each later line is still tried. `warning: the log can't be written` is printed on standard output at once, and only once in a run, and the run won't exit with 0.
+
 Without `< /dev/null` it keeps running, and you can type:
 
 | Line | What it does |
@@ -30,11 +32,11 @@ At the end of its input (Ctrl-D), it finishes the targets and exits.
 
 | Exit code | Meaning |
 |-|-|
-| 0 | The targets were reached, and every pump is confirmed stopped |
+| 0 | The targets were reached, every pump is confirmed stopped, and the log is whole |
 | 1 | Every pump is confirmed stopped, but some are short of their targets |
 | 2 | It couldn't start: the plan is wrong, another supervisor has this folder, or a pump that's no longer in the plan may still be on |
 | 3 | **A pump wasn't confirmed stopped, and may still be on** |
-| 101 | It would have been 0, but the output couldn't be written. Or the supervisor had a bug, which the log shows, and no stop is confirmed |
+| 101 | It would have been 0, but the output or a line of the log couldn't be written. Or the supervisor had a bug: it then prints no table, and no stop is confirmed |
 | 128 and up | It was killed, as by a second Ctrl-C. Its drivers then switch their pumps off, but no stop is confirmed |
 
 ## The plan
@@ -62,7 +64,8 @@ Of the steps of the loop (src/supervisor.stet, src/watchdog.stet and src/stopwat
 
 Of the command (src/main.stet, src/plan.stet and src/console.stet):
 - Once its JSON has been read, a plan is accepted if, and only if, it lists every header and chemical that it uses, repeats no pump, and has no chemical that's incompatible with itself. A run keeps that plan's pumps and table to its end.
-- A run's exit code is 0, 1 or 3 as the table above says, and always 3 if a pump is still enabled. Output that can't be written turns a 0 into 101, and changes no other code.
+- A run's exit code is 0, 1 or 3 as the table above says, and always 3 if a pump is still enabled. Lost output or a lost line of the log turns a 0 into 101, and changes no other code.
+- A run exits with 0 only if the runtime's count of lost lines was still 0 after the log's last entry. That it counts every loss is only tested.
 - A run starts only after a search has found no unplanned pump that may be on. The search itself is only tested.
 - The word for a pump's state says that it's feeding, or counts as feeding, unless its stop is confirmed.
 
@@ -73,8 +76,9 @@ The rest is:
 - the loop that ties those steps together: passing each driver's output and exit to the right step, telling the watchdog of commands, heartbeats and the time, waking when something is due, restarting, and shutting down
 - the plan's JSON, the protocol's lines, the drivers and the simulated pumps
 - what the log's entries say, and that it has the kills at shutdown and the lines after one that's too long
+- the warning of a lost log, and that the doses are the same without the log
 - the rest of the printed table, including its doses, and that replies are all written without holding up the loop
 
-src/faults.tests runs the whole program with hung and killed drivers, changing targets, crashes and failing disks. With fake pumps, it checks at every simulated step that the header isn't mixed, and afterward that each start followed the other feed's stop acknowledgement. Three of its tests check that the reported doses are what the pumps really gave, and another tries what an earlier run may have left. Two of its simulations try most of their single faults, and not all. src/held_up.tests stalls the log at each line of a run, and leaves the output unread. The scripts in test/ use real processes and signals, a log and an output that nobody reads, and a skid of 100 pumps.
+src/faults.tests runs the whole program with hung and killed drivers, changing targets, crashes and failing disks. With fake pumps, it checks at every simulated step that the header isn't mixed, and afterward that each start followed the other feed's stop acknowledgement. Three of its tests check that the reported doses are what the pumps really gave, and another tries what an earlier run may have left. Two of its simulations try most of their single faults, and not all. src/held_up.tests stalls the log at each line of a run, and leaves the output unread. src/lost_log.tests loses each line of the log in turn. The scripts in test/ use real processes and signals, a log and an output that nobody reads, a log that's cut short at each of its lines, and a skid of 100 pumps.
 
-NOTES.md has the open questions and the finer rules.
+NOTES.md has the finer rules.

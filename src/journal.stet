@@ -2,6 +2,7 @@
 import exec
 import logging
 import runtime
+import ./output { Replies }
 import ./protocol { Ack, Command }
 import ./pump { Pump }
 
@@ -20,6 +21,8 @@ RuntimeCount is LostLines {
     runtime.read(:log_lost) else panic("a native program counts them")
   }
 }
+
+pub fn has_lost_lines() -> Bool { LostLines.count() != 0 }
 
 pub fn command(pump: Pump, sent: Command) {
   write(:info, "command", pump, [("command", "{sent.name}")])
@@ -71,7 +74,7 @@ pub fn target(pump: Pump) {
 // The supervisor is ending, and this pump may still be on.
 pub fn unconfirmed(pump: Pump) { write(:error, "unconfirmed", pump) }
 
-pub fn console_lost() { logging.warn("the operator's input can't be read") }
+pub fn console_lost() { log(:warn, "the operator's input can't be read") }
 
 fn write(
   level: logging.Level,
@@ -82,5 +85,16 @@ fn write(
 ) {
   var fields: List<(LogLine, LogLine)> = [("pump", "{pump.plan.name}")]
   fields.extend(details)
+  log(level, event, fields, numbers)
+}
+
+// Dosing goes on without the log, since stopping disinfection is worse than a gap in the record.
+fn log(
+  level: logging.Level,
+  event: LogLine,
+  fields: [(LogLine, LogLine)] = [],
+  numbers: [(LogLine, Int)] = [],
+) {
   logging.log(level, event, fields, numbers)
+  if has_lost_lines() { Replies.warn_of_lost_log() }
 }

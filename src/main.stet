@@ -41,7 +41,7 @@ type Heartbeat = Duration where it > 0s
 Invocation is cli.Cli
 DriverOptions is cli.Cli { heartbeat as "--heartbeat TIME" }
 
-// The runtime's own exit code for output that couldn't be written.
+// The runtime's own exit code for output that couldn't be written. A lost log shares it.
 const output_lost: u8 = 101
 
 fn supervise(folder: Path) -> u8 {
@@ -56,7 +56,10 @@ fn supervise(folder: Path) -> u8 {
     after logging.log returned _ { journal.LostLines.count returned 0 }
   }
 
-  claim if result == output_lost { output.write_last returned false }
+  claim if result == output_lost {
+    output.write_last returned false or journal.has_lost_lines returned true
+  }
+
   claim if supervisor.run never called { result == 2 }
   claim before supervisor.run { last device.find_stray returned none }
 
@@ -90,7 +93,7 @@ fn supervise(folder: Path) -> u8 {
       (ended, _) = tasks.all(() => supervisor.run(wanted, devices), () => output.write_replies())
       is_printed = output.write_last(console.status(ended))
       code = exit_code_for(ended)
-      if code == 0 and not is_printed { output_lost } else { code }
+      if code == 0 and (not is_printed or journal.has_lost_lines()) { output_lost } else { code }
     }
   })
 

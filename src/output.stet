@@ -6,15 +6,36 @@ import tasks
 // Past this, the operator's input waits for the reader, so that replies can't fill the memory.
 const max_backlog_bytes = 1 << 20
 
-pub type Backlog { unwritten: List<u8> = [], has_ended: Bool = false, changed: tasks.Notify }
+pub type Backlog {
+  unwritten: List<u8> = [],
+  has_warned: Bool = false,
+  has_ended: Bool = false,
+  changed: tasks.Notify,
+}
 
-pub shared port Replies = Backlog { add, end, remove, pending, has_room, has_news, changes }
+pub shared port Replies = Backlog {
+  add,
+  warn_of_lost_log,
+  end,
+  remove,
+  pending,
+  has_room,
+  has_news,
+  is_over,
+  changes,
+}
 
 pub fn Backlog.new() -> Backlog { Backlog { changed: tasks.Notify.new() } }
 
 fn Backlog.add(edit self, text: Str) {
   @unwritten.extend("{text}\n")
   @changed.wake_all()
+}
+
+// Only the first call adds the warning.
+fn Backlog.warn_of_lost_log(edit self) {
+  if not @has_warned { @add("warning: the log can't be written") }
+  @has_warned = true
 }
 
 // Says that there will be no more replies.
@@ -31,14 +52,27 @@ fn Backlog.remove(edit self, bytes: Size) {
 fn Backlog.pending(self) -> List<u8> { @unwritten }
 fn Backlog.has_room(self) -> Bool { @unwritten.size < max_backlog_bytes }
 fn Backlog.has_news(self) -> Bool { @has_ended or not @unwritten.is_empty() }
+fn Backlog.is_over(self) -> Bool { @has_ended }
 fn Backlog.changes(self) -> tasks.Notify { @changed }
 
 // Returns false if the task was canceled first.
 pub fn wait_for_room() -> Bool { Replies.changes().wait_until(() => Replies.has_room()) }
 
-// Writes the replies until they've ended, or the task is canceled. If the reader has gone, it
-// cancels the tasks beside it.
+// Writes the replies until they've ended. After a signal, it doesn't wait for the reader past that.
+// If the reader has gone, it cancels the tasks beside it.
 pub fn write_replies() {
+  write_until_canceled()
+  if not tasks.is_canceled() { return }
+
+  // The shutdown can take seconds, and a warning mustn't wait for its end.
+  tasks.uncanceled(forever, () => {
+    tasks.cancel_when(write_until_canceled, () => {
+      _ = Replies.changes().wait_until(() => Replies.is_over())
+    })
+  })
+}
+
+fn write_until_canceled() {
   while not tasks.is_canceled() and Replies.changes().wait_until(() => Replies.has_news()) {
     text = Replies.pending()
     if text.is_empty() { return }

@@ -76,6 +76,9 @@ pub fn run(plan: Plan, devices: Path) -> Skid {
   claim result.incompatible == plan.table() and result.pumps.size == plan.pumps.size
   claim every index, pump in result.pumps { identical(pump.plan, plan.pumps[index]) }
 
+  // Any other line could be lost with no warning.
+  claim never uses Log except [journal.log]
+
   now = Clock.monotonic()
   var supervisor = Supervisor {
     devices,
