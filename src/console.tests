@@ -1,6 +1,8 @@
 import server/scenarios { run_command, start_command, wait }
 import ./rig { demo, device, driver_of, with_plant }
 
+const rivals: Str = embed "../test/rivals.json"
+
 with scenarios
 
 test "a run ends with each pump's dose" {
@@ -90,5 +92,42 @@ test "the status doesn't call a pump stopped while its stop is unconfirmed" {
     expect rows[2].ends_with(" 0  stop unconfirmed, counts as feeding")
     expect rows[7].ends_with(" 0  no driver, counts as feeding")
     expect rows[each(3, 8)].ends_with("waiting for acid")
+  })
+}
+
+const too_long = "error: a line can't be over 1024 bytes\n"
+
+// Two pumps with nothing to dose, until a line sets a target.
+fn idle_rivals() -> Text {
+  rivals
+    .replace(`"target_ul": 500`, `"target_ul": 0`)
+    .replace(`"target_ul": 1000`, `"target_ul": 0`)
+}
+
+test "a line may have 1024 bytes, and no part of a longer one is obeyed" {
+  (input, replies, acid, hypo) = each(
+    ("target acid 750".pad_end(1024) + "\n", "ok\n", "off 3", "off 0"),
+    ("target acid 750".pad_end(1025) + "\ntarget hypo 900\n", too_long + "ok\n", "off 0", "off 2"),
+    ("target acid 750".pad_end(1024), "ok\n", "off 3", "off 0"),
+    ("target acid 750".pad_end(1025), too_long + "", "off 0", "off 0"),
+    (
+      " ".repeat(1025) + "\ntarget acid 250\n" + "target hypo 400".pad_end(2000),
+      too_long + "ok\n" + too_long,
+      "off 1",
+      "off 0",
+    ),
+  )
+  with_plant(idle_rivals(), () => {
+    run = run_command("run plant", input: input)
+    expect run.exit_code == 0 and run.stdout.starts_with(replies + "pump ")
+    expect device("acid") == acid and device("hypo") == hypo
+  })
+}
+
+test "a quit at the end of a long line stops nothing" {
+  with_plant(rivals, () => {
+    run = run_command("run plant", input: "quit\n".pad_start(9005))
+    expect run.exit_code == 0 and run.stdout.starts_with(too_long + "pump ")
+    expect device("acid") == "off 2" and device("hypo") == "off 2"
   })
 }
