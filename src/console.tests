@@ -131,3 +131,47 @@ test "a quit at the end of a long line stops nothing" {
     expect device("acid") == "off 2" and device("hypo") == "off 2"
   })
 }
+
+table Words | text: Str         | reply: Str {
+  blank     | ""                | ""
+  target    | "target hypo 400" | "ok\n"
+  mistake   | "target lye 400"  | "error: there's no such pump\n"
+}
+
+// A line's size is so many kibibytes, give or take a little.
+type Kibibytes = Int where 0 <= it <= 9
+type Excess = Int where -2 <= it <= 2
+data PaddedLine { words: Words, kibibytes: Kibibytes, excess: Excess, is_padded_first: Bool }
+type PaddedLines = List<PaddedLine> where it.size <= 5
+type PieceSize = Int where 200 <= it <= 5000
+
+fn PaddedLine.text(self) -> Text {
+  size = max(@kibibytes * 1024 + @excess, 0)
+  if @is_padded_first { @words.text.pad_start(size) } else { @words.text.pad_end(size) }
+}
+
+test "however lines arrive, a long one is refused before its newline, and the rest are obeyed" (
+  lines: PaddedLines,
+  piece_size: PieceSize,
+) {
+  with_plant(idle_rivals(), () => {
+    skid = start_command("run plant")
+    var replies = "", newline = ""
+    for line in lines {
+      text = line.text()
+      for piece in (newline + text).bytes.chunks(piece_size) {
+        skid.type_bytes(piece)
+        wait(20ms)
+      }
+
+      if text.size > 1024 { replies.add(too_long) }
+      expect skid.stdout() == replies
+      if text.size <= 1024 { replies.add(line.words.reply) }
+      newline = "\n"
+    }
+
+    skid.close_input()
+    expect skid.wait_for_exit(1m) == 0 and skid.stdout().starts_with(replies + "pump ")
+    expect device("hypo") == if replies.contains("ok") { "off 1" } else { "off 0" }
+  })
+}

@@ -215,6 +215,7 @@ fn Supervisor.read_requests(edit self, take chunk: List<u8>, has_ended: Bool) {
 }
 
 fn Supervisor.obey(edit self, line: [u8]) {
+  proved require line.size <= 1024
   claim before Skid.set_target(_, index, target_ul) {
     console.parse returned some(:target(index, target_ul))
   }
