@@ -13,6 +13,7 @@ None.
 7. Every command, acknowledgement, kill and restart is written to the log, with its pump. A run that exits with 0 has lost none of them.
 8. Within a run, a pump's strokes are at least `stroke_ms` apart, even if its driver is late or is restarted.
 9. A lost log alone changes no dose, and never hides that a pump may still be on.
+10. No part of a typed line that's too long is obeyed.
 
 ## Other rules
 - A file with a switch and a stroke counter stands for each pump. It stays switched on if its driver dies, and a fresh driver can read its counter. A real pump needs such a counter too, or a stroke that's cut off by a restart could be repeated.
@@ -36,6 +37,6 @@ None.
 - A reply to the operator that finds the output closed stops the skid, as `quit` does. One that a full disk refuses is lost, and the dosing goes on.
 - A driver that loses its supervisor switches its pump off and exits. A pump has only one driver at a time.
 - A header or a chemical that isn't listed in the plan is refused, and so are an unknown field, a repeated pump and a chemical that's incompatible with itself. Names have only lower-case letters, digits, _ and -, and a pump's has at most 255 of them. A time has to be at least 1 ms.
-- A typed line has no limit on its length, so an input that never ends its line uses more and more memory.
+- A typed line that's too long is refused at its 1025th byte, without waiting for its newline. Only LF is a newline, so a CR before it counts toward the limit.
 - The plan, with its table, is read once. Only targets can change during a run.
 - `stroke_ms` is a limit, and not a rate. It counts from the acknowledgement that reports a stroke. So strokes are apart by that and the time that the driver takes, and lost time isn't made up. A run's first stroke doesn't wait for an earlier run's last.

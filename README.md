@@ -28,6 +28,8 @@ Without `< /dev/null` it keeps running, and you can type:
 | `status` | Prints the table above |
 | `quit` | Stops every pump and exits, as Ctrl-C, SIGTERM and SIGHUP do |
 
+A line may have 1024 bytes, not counting its newline. A longer one gets one error, and no part of it is obeyed.
+
 At the end of its input (Ctrl-D), it finishes the targets and exits.
 
 | Exit code | Meaning |
@@ -67,18 +69,19 @@ Of the command (src/main.stet, src/plan.stet and src/console.stet):
 - A run's exit code is 0, 1 or 3 as the table above says, and always 3 if a pump is still enabled. Lost output or a lost line of the log turns a 0 into 101, and changes no other code.
 - A run exits with 0 only if the runtime's count of lost lines was still 0 after the log's last entry. That it counts every loss is only tested.
 - A run starts only after a search has found no unplanned pump that may be on. The search itself is only tested.
+- A typed line is refused as too long if, and only if, it passes 1024 bytes, and then just once. No more than that is kept of it, and only a whole line within the limit is obeyed.
 - The word for a pump's state says that it's feeding, or counts as feeding, unless its stop is confirmed.
 
 The proofs stop in three places. They take a driver's word for what its pump did. They cover the calls that return, so they don't show that the loop gets anywhere, or never panics. And the program checks at run time, by a panic, that a pump's position is in range and that it has only one driver.
 
 ## What's only tested
 The rest is:
-- the loop that ties those steps together: passing each driver's output and exit to the right step, telling the watchdog of commands, heartbeats and the time, waking when something is due, restarting, and shutting down
+- the loop that ties those steps together: passing each driver's output and exit, and each typed byte, to the right step, telling the watchdog of commands, heartbeats and the time, waking when something is due, restarting, and shutting down
 - the plan's JSON, the protocol's lines, the drivers and the simulated pumps
 - what the log's entries say, and that it has the kills at shutdown and the lines after one that's too long
 - the warning of a lost log, and that the doses are the same without the log
 - the rest of the printed table, including its doses, and that replies are all written without holding up the loop
 
-src/faults.tests runs the whole program with hung and killed drivers, changing targets, crashes and failing disks. With fake pumps, it checks at every simulated step that the header isn't mixed, and afterward that each start followed the other feed's stop acknowledgement. Three of its tests check that the reported doses are what the pumps really gave, and another tries what an earlier run may have left. Two of its simulations try most of their single faults, and not all. src/held_up.tests stalls the log at each line of a run, and leaves the output unread. src/lost_log.tests loses each line of the log in turn. The scripts in test/ use real processes and signals, a log and an output that nobody reads, a log that's cut short at each of its lines, and a skid of 100 pumps.
+src/faults.tests runs the whole program with hung and killed drivers, changing targets, crashes and failing disks. With fake pumps, it checks at every simulated step that the header isn't mixed, and afterward that each start followed the other feed's stop acknowledgement. Three of its tests check that the reported doses are what the pumps really gave, and another tries what an earlier run may have left. Two of its simulations try most of their single faults, and not all. src/held_up.tests stalls the log at each line of a run, and leaves the output unread. src/lost_log.tests loses each line of the log in turn. The scripts in test/ use real processes and signals, a log and an output that nobody reads, a log that's cut short at each of its lines, a typed line of 300 MB, and a skid of 100 pumps.
 
 NOTES.md has the finer rules.

@@ -9,6 +9,55 @@ pub table Mistake | message: Str {
   unknown_request | "the commands are: target PUMP MICROLITRES, status, quit"
   unknown_pump    | "there's no such pump"
   bad_volume      | "a target is a whole number of microlitres"
+  long_line       | "a line can't be over 1024 bytes"
+}
+
+const max_line_bytes = 1024
+
+// The line that's being typed. A streams.LineReader wouldn't refuse a long one until its newline,
+// which may never come.
+pub type LineBuffer {
+  kept: List<u8> = [],
+  is_refused: Bool = false,
+  since_newline: ProofOnly<List<u8>> = proof_only([]),
+}
+  claim @is_refused == (@since_newline.size > 1024)
+  claim if not @is_refused { @kept == @since_newline }
+  claim @kept.size <= 1024
+
+pub fn LineBuffer.new() -> LineBuffer {
+  claim result.since_newline.is_empty()
+
+  LineBuffer {}
+}
+
+// Returns the line that this byte ends, if any. Fails at the byte that makes a line too long, and
+// skips the rest of that line.
+pub fn LineBuffer.add(edit self, byte: u8) -> List<u8>? {
+  spec before = old @since_newline
+  claim if byte == '\n' { @since_newline.is_empty() } else { @since_newline == before + [byte] }
+  claim fails == (byte != '\n' and before.size == 1024)
+  claim if succeeds {
+    (result is not none) == (byte == '\n' and before.size <= 1024)
+  }
+
+  // The harm: a part of a line is taken for a request.
+  claim if succeeds and result is some(line) { line == before }
+
+  if byte == '\n' {
+    ended = replace(edit self, LineBuffer.new())
+    return if ended.is_refused { none } else { take ended.kept }
+  }
+
+  @since_newline = proof_only(@since_newline + [byte])
+  if @is_refused { return none }
+  if @kept.size == max_line_bytes {
+    @is_refused = true
+    fail Mistake.long_line
+  }
+
+  @kept.push(byte)
+  none
 }
 
 // Returns none for a blank line.

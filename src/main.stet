@@ -20,6 +20,7 @@ claim never uses children.Children.send except [supervisor.Supervisor.send_next_
 claim never uses Skid.next_command except [supervisor.Supervisor.send_next_command]
 claim never uses Skid.acknowledge except [supervisor.Supervisor.accept]
 claim never uses Skid.set_target except [supervisor.Supervisor.obey]
+claim never uses supervisor.Supervisor.obey except [supervisor.Supervisor.read_requests]
 claim never uses Skid.attach_driver except [supervisor.Supervisor.launch]
 
 claim never uses children.Children.stop except [

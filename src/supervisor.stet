@@ -2,7 +2,6 @@
 import children
 import exec
 import streams
-import system
 import tasks
 import ./console
 import ./journal { KillReason }
@@ -41,7 +40,7 @@ type Supervisor {
   // That can take several waits, since one needn't read them all.
   watch: Stopwatch,
   // The operator's input. It's none once that has ended, or the skid is halted.
-  typed: streams.LineReader?,
+  typed: console.LineBuffer?,
 }
   // Nothing brings a pump's next stroke forward.
   claim every method {
@@ -92,7 +91,7 @@ pub fn run(plan: Plan, devices: Path) -> Skid {
     }),
     drivers: children.Children<Size>.new(protocol.max_line_bytes),
     watch: Stopwatch.new(plan.heartbeat_ms, now),
-    typed: streams.LineReader.new(system.no_limit),
+    typed: console.LineBuffer.new(),
   }
 
   supervisor.dose()
@@ -184,9 +183,9 @@ fn Supervisor.wait(edit self, longest: Duration = forever) {
   }
 
   match take input {
-    :ok(chunk) => @read_requests(chunk, has_ended: false)
+    :ok(chunk) => @read_requests(chunk)
     :closed => {
-      @read_requests([], has_ended: true)
+      @read_requests("\n")  // The last line needn't have its newline.
       @typed = none
     }
     :failed(_) | :malformed => {
@@ -204,15 +203,23 @@ fn read_input(has_input: Bool) -> Stdin.read {
   :canceled
 }
 
-fn Supervisor.read_requests(edit self, take chunk: List<u8>, has_ended: Bool) {
-  var unread = chunk
-  loop {
-    edit lines = @typed else return
-    has_line = lines.next_from_buffer(edit unread, has_ended) catch _ { panic("it has no limit") }
-    if not has_line { return }
-    @obey(copy lines.line())
+fn Supervisor.read_requests(edit self, chunk: [u8]) {
+  claim before Supervisor.obey(_, line) {
+    last console.LineBuffer.add returned some(ended) and ended == line
+  }
+
+  for byte in chunk {
+    edit buffer = @typed else return
+    ended = buffer.add(byte) catch mistake {
+      refuse(mistake)
+      continue
+    }
+
+    if ended is some(line) { @obey(line) }
   }
 }
+
+fn refuse(mistake: console.Mistake) { Replies.add("error: {mistake.message}") }
 
 fn Supervisor.obey(edit self, line: [u8]) {
   proved require line.size <= 1024
@@ -220,9 +227,7 @@ fn Supervisor.obey(edit self, line: [u8]) {
     console.parse returned some(:target(index, target_ul))
   }
 
-  request = console.parse(line, @skid.pumps) catch mistake {
-    return Replies.add("error: {mistake.message}")
-  }
+  request = console.parse(line, @skid.pumps) catch mistake { return refuse(mistake) }
 
   match request else return {
     :quit => @halt()
