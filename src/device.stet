@@ -36,18 +36,27 @@ pub fn Device.perform(self, command: Command) -> Size {
 
 // The name of a pump in `devices` that isn't one of `planned`, and isn't known to be off.
 pub fn find_stray(devices: Path, planned: [Text]) -> Text? {
+  // The harm: the search ends before it has come to a pump that's on.
+  claim if succeeds and result is none {
+    after io.list returned entries {
+      every entry in entries {
+        entry.stat.kind is :file or planned.has(entry.name) or is_off(_, entry.name) returned true
+      }
+    }
+  }
+
   entries = io.list(devices) catch io.Error { reason: :missing, .. } { return none }
   for entry in entries {
     if entry.stat.kind is :file or planned.has(entry.name) { continue }
-    if not is_off("{devices}/{entry.name}") { return entry.name }
+    if not is_off(devices, entry.name) { return entry.name }
   }
 
   none
 }
 
 // A pump that can't be read may be on, and so may one that still has a driver.
-fn is_off(folder: Path) -> Bool {
-  not (Device.open(folder).read().is_on catch _ { true })
+fn is_off(devices: Path, name: Str) -> Bool {
+  not (Device.open("{devices}/{name}").read().is_on catch _ { true })
 }
 
 fn Device.read(self) -> State {

@@ -2,6 +2,8 @@
 import server/scenarios { CommandResult, run_command, start_command, wait, write_file }
 import ./rig { demo, device, driver_of, events, with_plant }
 
+const rivals: Str = embed "../test/rivals.json"
+
 with scenarios
 
 fn devices() -> List<Text> { ["acid", "hypo", "alum", "trim"].map(pump => device(pump)) }
@@ -105,6 +107,54 @@ test "a pump that was left on, and then taken out of the plan, keeps the skid fr
     // A driver that's run by hand switches it off.
     expect run_command("driver plant/pumps/old-acid").exit_code == 0
     expect run_command("run plant").exit_code == 0 and device("old-acid") == "off 5"
+  })
+}
+
+test "an unplanned pump that's on is found behind a planned one and one that's off" {
+  is_on = each(true, false)
+  with_plant(rivals, () => {
+    write_file("plant/pumps/acid/state", "off 4\n")
+    write_file("plant/pumps/aged/state", "off 9\n")
+    write_file("plant/pumps/retired/state", if is_on { "on 3\n" } else { "off 3\n" })
+    run = run_command("run plant")
+    if is_on {
+      expect run == CommandResult {
+        exit_code: 2,
+        stderr: "skid: the pump retired isn't in the plan, and may still be on\n",
+      }
+    } else {
+      expect run.exit_code == 0 and device("acid") == "off 6" and device("hypo") == "off 2"
+    }
+  })
+}
+
+// What has a name in pumps/ that isn't in the plan.
+type Leftover = file | off | on | damaged
+
+test "a run is refused just when some unplanned pump may be on, wherever it's listed" {
+  // These come before, between and after the planned pumps.
+  leftovers = ["able", "gone", "retired"].map(name => (name, each(Leftover.all)))
+  with_plant(rivals, () => {
+    for pump in ["acid", "hypo"] { write_file("plant/pumps/{pump}/state", "on 4\n") }
+    for (name, leftover) in leftovers {
+      match leftover {
+        :file => write_file("plant/pumps/{name}", "a note\n")
+        :off | :on | :damaged => write_file("plant/pumps/{name}/state", "{leftover.name} 3\n")
+      }
+    }
+
+    may_be_on = leftovers.any(((_, leftover)) => leftover is :on | :damaged)
+    expect run_command("run plant").exit_code == if may_be_on { 2 } else { 0 }
+    expect device("acid") == if may_be_on { "on 4" } else { "off 6" }
+  })
+}
+
+test "a pump that was left on may come back on another header" {
+  with_plant(demo.replace(`"acid", "header": "inlet"`, `"acid", "header": "outlet"`), () => {
+    write_file("plant/pumps/acid/state", "on 7\n")
+    run = run_command("run plant")
+    expect run.exit_code == 0 and run.stdout.lines()[1].starts_with("acid  outlet  acid ")
+    expect devices() == ["off 27", "off 10", "off 12", "off 15"]
   })
 }
 
