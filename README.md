@@ -60,6 +60,7 @@ Of the steps of the loop (src/supervisor.stet, src/watchdog.stet and src/stopwat
 - A driver is sent exactly the commands that were chosen for its pump. The record is given only acknowledgements that were read from a driver's line, and targets that were read from a typed one.
 - A pump's driver counts as lost from the moment that it's killed for a fault, or its exit is noted. Only a newly started process counts as a fresh one.
 - A driver counts as hung if, and only if, four intervals have passed since its last noted heartbeat, or since a noted command that it still owes. Each round kills those that it finds hung, before it sends any command.
+- Every command that a round sends is noted, whichever pump it's for.
 - The stopwatch that times those intervals counts a short step in full, and a hold-up of any length as at most one step. That a step is one heartbeat, and leaves time to catch up with the drivers, is only tested.
 - After an acknowledgement that reports a stroke, that pump's next isn't commanded for `stroke_ms`. Nothing shortens that wait, not even a restart.
 - Each command, believed acknowledgement, refused line, kill for a fault and start of a driver is handed to the log.
@@ -76,7 +77,7 @@ The proofs stop in three places. They take a driver's word for what its pump did
 
 ## What's only tested
 The rest is:
-- the loop that ties those steps together: passing each driver's output and exit, and each typed byte, to the right step, telling the watchdog of commands, heartbeats and the time, waking when something is due, restarting, and shutting down
+- the loop that ties those steps together: passing each driver's output and exit, and each typed byte, to the right step, telling the watchdog of acknowledgements, heartbeats and the time, waking when something is due, restarting, and shutting down
 - the plan's JSON, the protocol's lines, the drivers and the simulated pumps
 - what the log's entries say, and that it has the kills at shutdown and the lines after one that's too long
 - the warning of a lost log, and that the doses are the same without the log

@@ -137,6 +137,13 @@ fn Supervisor.act(edit self) {
     index < (old @links).size and (old @links)[index].dog.fault((old @watch).elapsed) is not none
   }
 
+  // Every driver that's sent a command is timed from the end of this round.
+  claim every Supervisor.send_next_command(_, index) returned is_sent {
+    if is_sent {
+      index < @links.size and @links[index].dog.asked_at == @watch.elapsed
+    }
+  }
+
   for index in 0..@links.size {
     if @links[index].dog.fault(@watch.elapsed) is some(fault) { @kill(index, reason_for(fault)) }
   }
@@ -147,12 +154,22 @@ fn Supervisor.act(edit self) {
 
   var asked = List<Size>()
   for index in 0..@links.size {
+    invariant every Supervisor.send_next_command(_, sent_to) returned is_sent {
+      if is_sent { asked.has(sent_to) }
+    }
+
     if @send_next_command(index) { asked.push(index) }
   }
 
   // Commands are only written by the next wait, so a driver's time to answer starts after all this.
   @watch.tick(Clock.monotonic())
-  for index in asked { @links[index].dog.note_command(@watch.elapsed) }
+  for at, index in asked {
+    invariant every done in asked[..at] {
+      done < @links.size and @links[done].dog.asked_at == @watch.elapsed
+    }
+
+    @links[index].dog.note_command(@watch.elapsed)
+  }
 }
 
 fn reason_for(fault: watchdog.Fault) -> KillReason {

@@ -2,6 +2,8 @@ import exec { Script, ScriptStep }
 import server/scenarios { CommandResult, run_command, start_command, wait, write_file }
 import ./rig { demo, device, driver_of, events, events_of, fake_next_driver, with_plant }
 
+const rivals: Str = embed "../test/rivals.json"
+
 with scenarios
 
 test "every pump doses the whole strokes that fit its target, and is left off" {
@@ -103,6 +105,33 @@ test "a driver that beats but doesn't answer is killed" {
     run = run_command("run plant")
     expect run.stderr.contains("it didn't acknowledge a command")
     expect run.exit_code == 0 and device("acid") == "off 20"
+  })
+}
+
+test "whichever driver beats on and leaves a command unanswered is replaced, and its rival feeds" {
+  pump = each("acid", "hypo")
+  dialogue = [("stop", 0), ("start", 0), ("stroke", 1), ("stroke", 2), ("stop", 2)]
+  answered = each(0..dialogue.size)
+  var steps = List<ScriptStep>()
+  for (command, counter) in dialogue[..answered] {
+    steps.extend([:read_until("{command}\n"), :stdout("ack {command} {counter}\n")])
+  }
+
+  for _ in 0..100 { steps.extend([:stdout("beat\n"), :sleep(250ms)]) }
+  with_plant(rivals, () => {
+    // The pump has made the strokes that the script reports.
+    strokes = dialogue[..answered].count(((command, _)) => command == "stroke")
+    write_file("plant/pumps/{pump}/state", "on {strokes}\n")
+    fake_next_driver(pump, Script { steps })
+    skid = start_command("run plant", piped_input: "")
+    while events_of(pump, skid.stderr()).size < 2 + answered * 2 { wait(5ms) }
+    wait(980ms)
+    expect not skid.stderr().contains("kill")
+    wait(40ms)
+    expect skid.stderr().contains("\"pump\":\"{pump}\",\"reason\":\"it didn't acknowledge")
+
+    expect skid.wait_for_exit(5s) == 0 and device("acid") == "off 2" and device("hypo") == "off 2"
+    expect events_of(pump, skid.stderr()).join(", ").contains("kill, exit, restart, command stop")
   })
 }
 

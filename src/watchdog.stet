@@ -9,7 +9,7 @@ pub type Watchdog {
   patience: Duration,
   heard_at: Duration,
   // When the command that's still to be acknowledged was sent.
-  asked_at: Duration? = none,
+  pub readonly asked_at: Duration? = none,
 }
   // A heartbeat doesn't excuse an acknowledgement, and nothing else counts as a heartbeat.
   claim every method { @patience == old @patience }
