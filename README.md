@@ -60,7 +60,7 @@ Of the steps of the loop (src/supervisor.stet, src/watchdog.stet and src/stopwat
 - A driver is sent exactly the commands that were chosen for its pump. The record is given only acknowledgements that were read from a driver's line, and targets that were read from a typed one.
 - A pump's driver counts as lost from the moment that it's killed for a fault, or its exit is noted. Only a newly started process counts as a fresh one.
 - A driver counts as hung if, and only if, four intervals have passed since its last noted heartbeat, or since a noted command that it still owes. Each round kills those that it finds hung, before it sends any command.
-- Every command that a round sends is noted, whichever pump it's for.
+- Every command that a round sends is noted, whichever pump it's for, and is timed from after the last of them was logged.
 - The stopwatch that times those intervals counts a short step in full, and a hold-up of any length as at most one step. That a step is one heartbeat, and leaves time to catch up with the drivers, is only tested.
 - After an acknowledgement that reports a stroke, that pump's next isn't commanded for `stroke_ms`. Nothing shortens that wait, not even a restart.
 - Each command, believed acknowledgement, refused line, kill for a fault and start of a driver is handed to the log.

@@ -1,5 +1,5 @@
 // These tests leave the supervisor's log or its output unread, while its drivers run on.
-import exec { Script }
+import exec { Script, ScriptStep }
 import sim { Sim }
 import tasks
 import server/scenarios { start_command, wait }
@@ -53,6 +53,49 @@ test "at whichever line the log stalls, only a hung driver is killed, and a quit
       log = events(skid.stderr())
       expect log.size <= 24
         and log.filter(event => event.ends_with("restart")) == ["hypo restart", "acid restart"]
+    },
+  )
+}
+
+// A log that takes one heartbeat over one of the acid's commands.
+type SlowLog { commands_before_delay: Int }
+
+SlowLog is Log {
+  forward is_enabled, record
+
+  fn line(self, line: LogLine) {
+    is_command = "{line}".contains(`"msg":"command","pump":"acid"`)
+    if is_command and Countdown.tick() == @commands_before_delay { sim.block_core(250ms) }
+    Log.line(line)
+  }
+}
+
+test "the time that the log takes over a command isn't taken from its driver"
+    with Countdown = Counter {} {
+  dialogue = [("stop", 0), ("start", 0), ("stroke", 1), ("stroke", 2), ("stop", 2)]
+  commands_before_delay = each(0..dialogue.size)
+
+  // It beats on, and acknowledges each command three and a half heartbeats after it gets it.
+  var steps = List<ScriptStep>()
+  for (command, counter) in dialogue {
+    steps.push(:read_until("{command}\n"))
+    for _ in 0..7 { steps.extend([:stdout("beat\n"), :sleep(125ms)]) }
+    steps.push(:stdout("ack {command} {counter}\nbeat\n"))
+  }
+
+  steps.push(:read_to_end)
+  scenarios.run(
+    () => {
+      with Log = SlowLog { commands_before_delay } { main.main() }
+    },
+    autostart: false,
+    files: [("plant/skid.json", rivals.bytes)],
+    other_programs: _ => main.main(),
+    () => {
+      fake_next_driver("acid", Script { steps })
+      skid = start_command("run plant", piped_input: "")
+      expect skid.wait_for_exit(1m) == 0 and Countdown.tick() == dialogue.size
+      expect not skid.stderr().contains("restart")
     },
   )
 }

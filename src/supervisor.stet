@@ -144,6 +144,11 @@ fn Supervisor.act(edit self) {
     }
   }
 
+  // The harm: the time that it took to log the commands counts against their drivers.
+  claim after Supervisor.send_next_command returned _ {
+    any Clock.monotonic returned now { @watch.ticked_at == now }
+  }
+
   for index in 0..@links.size {
     if @links[index].dog.fault(@watch.elapsed) is some(fault) { @kill(index, reason_for(fault)) }
   }

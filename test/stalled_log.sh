@@ -1,6 +1,5 @@
 #!/bin/sh
-# Nobody reads the log for a while, and no driver is blamed for that. This needs real processes,
-# since a simulated log that stalls holds up the drivers too.
+# Nobody reads the log for a while, and no driver is blamed for that.
 set -eu
 
 mkdir plant
