@@ -69,7 +69,7 @@ Of the command (src/main.stet, src/plan.stet and src/console.stet):
 - Once its JSON has been read, a plan is accepted if, and only if, it lists every header and chemical that it uses, repeats no pump, and has no chemical that's incompatible with itself. A run keeps that plan's pumps and table to its end.
 - A run's exit code is 0, 1 or 3 as the table above says, and always 3 if a pump is still enabled. Lost output or a lost line of the log turns a 0 into 101, and changes no other code.
 - A run exits with 0 only if the runtime's count of lost lines was still 0 after the log's last entry. That it counts every loss is only tested.
-- A run starts only after a search has found no unplanned pump that may be on. The search asks of every unplanned pump that's listed whether it's off. Reading that pump is only tested.
+- A run starts only after a search has found no unplanned pump that may be on. The search asks of every unplanned pump that's listed whether it's off. Listing and reading the pumps is only tested.
 - A typed line is refused as too long if, and only if, it passes 1024 bytes, and then just once. No more than that is kept of it, and only a whole line within the limit is obeyed.
 - The word for a pump's state says that it's feeding, or counts as feeding, unless its stop is confirmed.
 

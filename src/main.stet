@@ -58,7 +58,7 @@ fn supervise(folder: Path) -> u8 {
   }
 
   claim if result == output_lost {
-    output.write_last returned false or journal.has_lost_lines returned true
+    output.write_last returned false or any journal.LostLines.count returned lost { lost != 0 }
   }
 
   claim if supervisor.run never called { result == 2 }
