@@ -11,10 +11,11 @@ fail() {
   exit 1
 }
 
+# The heartbeat is slow so that a busy machine causes no restart, which would lengthen the log.
 new_plant() {
   rm -rf plant
   mkdir plant
-  cp "$project/$1" plant/skid.json
+  sed '1s/{/{"heartbeat_ms": 5000,/' "$project/$1" > plant/skid.json
 }
 
 # Doses to the targets, and saves the exit code.
@@ -43,23 +44,26 @@ expect_loss "a reader that left"
 [ "$(cat plant/pumps/*/state | xargs)" = "off 60 off 36 off 30 off 45" ] ||
   fail "three runs didn't give three times the doses"
 
-# A limit on the log's size stands for a disk that fills. It moves by less than a line at a time, so
-# it cuts each line short, and at last leaves room for the whole log.
+# A limit on the log's size stands for a disk that has room for so many bytes.
+run_with_room() {
+  head -c $((8 * 512 - $1)) /dev/zero > log
+  (ulimit -f 8 && run 2>> log)
+}
+
+# The limit moves by less than a line at a time, so it cuts each line short. The margin is for pids
+# and counters, which may have more digits in one run than in another.
 new_plant test/rivals.json
 run 2> log
 cp out table
 lines=$(wc -l < log)
 size=$(wc -c < log)
-for room in $(seq 0 80 "$size") $((size - 20)) $((size + 20)); do
-  new_plant test/rivals.json
-  head -c $((8 * 512 - room)) /dev/zero > log
-  (ulimit -f 8 && run 2>> log)
-  if [ "$(wc -l < log)" -lt "$lines" ]; then
-    expect_loss "room for $room bytes"
-  else
-    [ "$(cat code)" = 0 ] && cmp out table || fail "room for $room bytes: a false alarm"
-  fi
+for room in $(seq 0 80 $((size - 40))) $((size - 40)); do
+  run_with_room "$room"
+  expect_loss "room for $room bytes"
 done
+
+run_with_room $((size + 40))
+[ "$(cat code)" = 0 ] && cmp out table || fail "a log that just fits raised a false alarm"
 
 # Nobody reads the log from here on, so after a signal its last lines are dropped.
 new_plant test/rivals.json
