@@ -8,16 +8,23 @@ None.
 2. A pump whose driver is hung or restarting counts as feeding until a fresh driver confirms that it has stopped.
 3. A feed is granted only if every chemical already enabled on its header is compatible with it.
 4. A pump's reported dose is its acknowledged strokes times its stroke volume, in whole microlitres.
-5. A pump is never told to dose past its target, even across restarts of its driver.
+5. A dosing pump is never told to dose past its target, even across restarts of its driver.
 6. A driver that misses its heartbeats is killed and restarted.
 7. Every command, acknowledgement, kill and restart is written to the log, with its pump. A run that exits with 0 has lost none of them.
 8. Within a run, a pump's strokes are at least `stroke_ms` apart, even if its driver is late or is restarted.
 9. A lost log alone changes no dose, and never hides that a pump may still be on.
 10. No part of a typed line that's too long is obeyed.
+11. On a header with a flush pump, a whole flush comes between a chemical's last counting as feeding and any start or stroke of one that clashes with it, whatever drivers hang, and from one run to the next.
+12. A flush pump strokes only while a waiting feed or a typed flush needs it.
 
 ## Other rules
 - A file with a switch and a stroke counter stands for each pump. It stays switched on if its driver dies, and a fresh driver can read its counter. A real pump needs such a counter too, or a stroke that's cut off by a restart could be repeated.
-- A header isn't flushed. A feed starts as soon as those that clash with it are confirmed stopped.
+- A header without a flush pump isn't flushed. A feed there starts as soon as those that clash with it are confirmed stopped.
+- A feed starts as soon as the traces that clash with it have gone, without waiting for the flush pump's stop. A flush pump whose driver never comes back holds up the feeds that need it for good.
+- Each stroke command counts toward a flush at most once, and only if the next acknowledgement shows that the counter moved. That may be a fresh driver's stop. Any other move of the counter is in the table, but flushes nothing.
+- A typed flush pauses while any dosing pump on its header counts as feeding, even one of the flush pump's own chemical. On a header that's already clean and has nothing left to dose, it ends at once, with no stroke.
+- A flush stroke that's acknowledged during a shutdown still counts, and may finish a typed flush.
+- A chemical that's listed twice has one trace. A `flush_ul` of 0 is refused, and one of `null` is the same as none.
 - Each run counts from zero, so running again after a crash doses the whole of each target again, unless the operator lowers it first.
 - An idle pump's hung driver pauses the feeds that clash with that pump, until a fresh driver has confirmed the stop. One that never comes back holds them up for good.
 - If a pump's chemical or header changes between runs, the new plan is believed. So a pump that was left on holds up only the feeds that clash with it under that plan.
