@@ -24,7 +24,7 @@ None.
 - Each stroke command counts toward a flush at most once, and only if the next acknowledgement shows that the counter moved. That may be a fresh driver's stop. Any other move of the counter is in the table, but flushes nothing.
 - A typed flush pauses while any dosing pump on its header counts as feeding, even one of the flush pump's own chemical. On a header that's already clean and has nothing left to dose, it ends at once, with no stroke.
 - A flush stroke that's acknowledged during a shutdown still counts, and may finish a typed flush.
-- A chemical that's listed twice has one trace. A `flush_ul` of 0 is refused, and one of `null` is the same as none.
+- A chemical that's listed twice has one trace. A `flush_ul` of 0 or `null` is refused.
 - Each run counts from zero, so running again after a crash doses the whole of each target again, unless the operator lowers it first.
 - An idle pump's hung driver pauses the feeds that clash with that pump, until a fresh driver has confirmed the stop. One that never comes back holds them up for good.
 - If a pump's chemical or header changes between runs, the new plan is believed. So a pump that was left on holds up only the feeds that clash with it under that plan.

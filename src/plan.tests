@@ -1,4 +1,5 @@
 const demo: Str = embed "../demo/skid.json"
+const flushed: Str = embed "../test/flushed.json"
 
 test "the demo's plan is read" {
   plan = parse(demo)
@@ -49,4 +50,24 @@ test "a time under a millisecond is refused" {
 test "a pump's name has to fit a folder's" {
   expect parse(demo.replace("trim", "t".repeat(255))).pumps[3].name.size == 255
   expect parse(demo.replace("trim", "t".repeat(256))) fails json.Error { .. }
+}
+
+test "a pump with a flush volume of at least 1 is a flush pump" {
+  expect parse(flushed).pumps.map(pump => pump.is_flush_pump()) == [false, false, true]
+  expect parse(flushed.replace("2500", `1, "target_ul": 0`)).pumps[2].flush_ul == 1
+  expect parse(flushed.replace("2500", each("0", "-1", "2.5", "null"))) fails json.Error { .. }
+}
+
+test "a flush pump has no target, and no chemical that's in an incompatible pair" {
+  expect parse(flushed.replace("2500", `2500, "target_ul": 1`)) fails :flush_has_target("water")
+  chemical = each("acid", "hypochlorite")
+  plan = flushed.replace(`"chemical": "water"`, "\"chemical\": \"{chemical}\"")
+  expect parse(plan) fails Mistake.flush_can_clash("water")
+}
+
+test "each header may have one flush pump" {
+  rinse = `"name": "rinse", "chemical": "coagulant", "stroke_ul": 1, "stroke_ms": 1, "flush_ul": 1`
+  plan = flushed.replace("2500}", "2500}, \{{rinse}, HEADER}")
+  expect parse(plan.replace("HEADER", `"header": "inlet"`)) fails :second_flush_pump("rinse")
+  expect parse(plan.replace("HEADER", `"header": "outlet"`)).pumps[3].is_flush_pump()
 }
