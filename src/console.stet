@@ -8,6 +8,7 @@ pub type Request = target(pump: Size, microlitres: Size) | status | quit
 pub table Mistake | message: Str {
   unknown_request | "the commands are: target PUMP MICROLITRES, status, quit"
   unknown_pump    | "there's no such pump"
+  takes_no_target | "a flush pump has no target"
   bad_volume      | "a target is a whole number of microlitres"
   long_line       | "a line can't be over 1024 bytes"
 }
@@ -66,6 +67,7 @@ pub fn parse(line: [u8], pumps: [Pump]) -> Request? {
   claim if succeeds and result is some(:target(index, microlitres)) {
     line.words().list() is ["target", name, digits]
       and pumps[index].plan.name.bytes == name
+      and pumps[index].plan.flush_ul is none
       and digits.parse_digits(10) is some(number)
       and number == microlitres
   }
@@ -76,6 +78,7 @@ pub fn parse(line: [u8], pumps: [Pump]) -> Request? {
     ["quit"] => :quit
     ["target", name, digits] => {
       index = pumps.find_where(pump => pump.plan.name.bytes == name) else fail Mistake.unknown_pump
+      if pumps[index].plan.is_flush_pump() { fail Mistake.takes_no_target }
       number = digits.parse_digits(10) else fail Mistake.bad_volume
       :target(index, Size.of(number) else fail Mistake.bad_volume)
     }
@@ -94,7 +97,7 @@ pub fn status(skid: Skid) -> Text {
       pump.plan.chemical,
       "{pump.strokes}",
       "{pump.dosed_ul()}",
-      "{pump.target_ul}",
+      if pump.plan.is_flush_pump() { "-" } else { "{pump.target_ul}" },
       state(skid, index),
     ])
   }
@@ -118,6 +121,7 @@ fn state(skid: Skid, index: Size) -> Text {
     :unattended | :unchecked => "no driver, counts as feeding"
     :stopping => "stop unconfirmed, counts as feeding"
     :starting | :feeding | :stroking => "feeding"
+    :stopped if pump.plan.is_flush_pump() => "standing by"
     :stopped if not pump.needs_stroke() => "done"
     :stopped if skid.is_halted => "stopped short"
     :stopped => match skid.request_feed(index) {

@@ -1,5 +1,5 @@
 import server/scenarios { run_command, start_command, wait }
-import ./rig { demo, device, driver_of, with_plant }
+import ./rig { demo, device, driver_of, flushed, with_plant }
 
 const rivals: Str = embed "../test/rivals.json"
 
@@ -66,6 +66,21 @@ test "a mistake is reported, and changes nothing" {
     run = run_command("run plant", input: "\n{line}\n")
     expect run.stdout.starts_with("error: {mistake.message}\npump ")
     expect device("acid") == "off 20"
+  })
+}
+
+test "a flush pump takes no target, and stands by while nothing needs it" {
+  last_word = each("1000", "0", "-5", "much")
+  with_plant(flushed.replace(": 500}", ": 249}").replace(": 800}", ": 0}"), () => {
+    run = run_command("run plant", input: "target water {last_word}\n")
+    expect run.exit_code == 0 and run.stdout == """
+      error: a flush pump has no target
+      pump   header  chemical      strokes  dosed_ul  target_ul  state
+      acid   inlet   acid                0         0        249  done
+      hypo   inlet   hypochlorite        0         0          0  done
+      water  inlet   water               0         0          -  standing by
+
+      """
   })
 }
 

@@ -8,6 +8,9 @@ with scenarios
 
 pub const demo: Str = embed "../demo/skid.json"
 
+// Two pumps that clash, with two strokes each to make, and a flush pump whose flush is three.
+pub const flushed: Str = embed "../test/flushed.json"
+
 // Runs the scene on a machine whose folder plant/ has this plan.
 pub fn with_plant(plan: Str, scene: fn()) {
   scenarios.run(
