@@ -124,6 +124,7 @@ fn state(skid: Skid, index: Size) -> Text {
     :stopped if pump.plan.is_flush_pump() => "standing by"
     :stopped if not pump.needs_stroke() => "done"
     :stopped if skid.is_halted => "stopped short"
+    :stopped if skid.waits_for_flush(index) => "waiting for a flush"
     :stopped => match skid.request_feed(index) {
       :refused(conflict) => "waiting for {conflict}"
       :granted => "about to start"

@@ -35,6 +35,22 @@ test "the status says what each pump is doing" {
   })
 }
 
+test "the status says which feeds are waiting for a flush" {
+  with_plant(flushed, () => {
+    skid = start_command("run plant")
+    wait(250ms)
+    skid.type_text("status\n")
+    wait(20ms)
+    expect skid.stdout() == """
+      pump   header  chemical      strokes  dosed_ul  target_ul  state
+      acid   inlet   acid                0         0        500  waiting for a flush
+      hypo   inlet   hypochlorite        0         0        800  waiting for a flush
+      water  inlet   water               2      2000          -  feeding
+
+      """
+  })
+}
+
 test "the operator can stop a feed, and ask for more later" {
   with_plant(demo, () => {
     skid = start_command("run plant")

@@ -4,10 +4,12 @@ import ./interlock { Header, Table }
 import ./plan { Plan }
 import ./protocol { Ack, Command }
 import ./pump { Pump, has_taken_in, is_believable }
+import ./trace { Trace, at_start, is_flushed_by, is_fresh }
 
 pub type Skid {
   pub readonly incompatible: Table,
   pub readonly pumps: List<Pump>,
+  pub readonly traces: List<Trace>,
   // Once it's halted, every feed is stopped and none starts, whatever the targets are.
   pub readonly is_halted: Bool = false,
 }
@@ -45,6 +47,26 @@ pub type Skid {
     }
   }
 
+  // No stroke counts toward the trace of a chemical that counts as feeding.
+  claim every trace in @traces {
+    every pump in @pumps {
+      if leaves(pump, trace) and pump.phase != :stopped { is_fresh(trace) }
+    }
+  }
+
+  // No trace is forgotten, and a flush gets no shorter.
+  claim every method {
+    @traces.size == old @traces.size and every at, was in old @traces {
+      @traces[at].header == was.header
+        and @traces[at].chemical == was.chemical
+        and @traces[at].flush_strokes == was.flush_strokes
+    }
+  }
+
+  claim every method except [next_command, acknowledge, lose_driver] {
+    identical(@traces, old @traces)
+  }
+
 spec fn clash(incompatible: Table, a: Pump, b: Pump) -> Bool {
   a.plan.header == b.plan.header and incompatible.forbids(a.plan.chemical, b.plan.chemical)
 }
@@ -55,6 +77,42 @@ spec fn is_clear(skid: Skid, index: Int) -> Bool {
     if clash(skid.incompatible, skid.pumps[index], skid.pumps[other]) {
       skid.pumps[other].phase == :stopped
     }
+  }
+}
+
+spec fn leaves(pump: Pump, trace: Trace) -> Bool {
+  pump.plan.header == trace.header and pump.plan.chemical == trace.chemical
+}
+
+spec fn flushes(pump: Pump, trace: Trace) -> Bool {
+  pump.plan.flush_ul is not none and pump.plan.header == trace.header
+}
+
+// Every trace that clashes with this pump has had a whole flush.
+spec fn is_flushed_for(skid: Skid, index: Int) -> Bool {
+  pump = skid.pumps[index].plan
+  every trace in skid.traces {
+    if trace.header == pump.header and skid.incompatible.forbids(pump.chemical, trace.chemical) {
+      trace.strokes >= trace.flush_strokes
+    }
+  }
+}
+
+spec fn has_room(pump: Pump) -> Bool { (pump.strokes + 1) * pump.plan.stroke_ul <= pump.target_ul }
+
+spec fn is_held_by_traces_alone(skid: Skid, index: Int) -> Bool {
+  skid.pumps[index].phase == :stopped
+    and has_room(skid.pumps[index])
+    and is_clear(skid, index)
+    and not is_flushed_for(skid, index)
+}
+
+// A dosing pump is needed by its target, and a flush pump by a feed that waits for it.
+spec fn is_needed(skid: Skid, index: Int) -> Bool {
+  pump = skid.pumps[index]
+  if pump.plan.flush_ul is none { return has_room(pump) }
+  any other in 0..skid.pumps.size {
+    skid.pumps[other].plan.header == pump.plan.header and is_held_by_traces_alone(skid, other)
   }
 }
 
@@ -75,7 +133,26 @@ pub fn Skid.new(plan: Plan) -> Skid {
   claim every pair in plan.incompatible { result.incompatible.forbids(pair.0, pair.1) }
   claim result.incompatible == plan.table() and not result.is_halted
 
-  Skid { incompatible: plan.table(), pumps: plan.pumps.map(each => Pump.new(each)) }
+  // A header with a flush pump begins with a trace of every other chemical, and the rest with none.
+  claim every pump in plan.pumps {
+    every chemical in plan.chemicals {
+      if pump.flush_ul is not none and chemical != pump.chemical {
+        any trace in result.traces { is_flushed_by(trace, pump) and trace.chemical == chemical }
+      }
+    }
+  }
+
+  claim every trace in result.traces {
+    is_fresh(trace) and any pump in plan.pumps {
+      is_flushed_by(trace, pump) and trace.chemical != pump.chemical
+    }
+  }
+
+  Skid {
+    incompatible: plan.table(),
+    pumps: plan.pumps.map(each => Pump.new(each)),
+    traces: at_start(plan),
+  }
 }
 
 fn Skid.header(self, name: Str) -> Header {
@@ -108,10 +185,61 @@ pub fn Skid.request_feed(self, index: Size) -> interlock.Decision {
   interlock.decide(wanted.chemical, @header(wanted.header), @incompatible)
 }
 
+fn Skid.has_clashing_trace(self, index: Size) -> Bool {
+  require index < @pumps.size
+  claim result == not is_flushed_for(self, index)
+
+  wanted = @pumps[index].plan
+  @traces.any(trace => {
+    trace.remains()
+      and trace.header == wanted.header
+      and @incompatible.forbids(wanted.chemical, trace.chemical)
+  })
+}
+
+// Whether this pump needs a stroke, and is held back by traces alone.
+pub fn Skid.waits_for_flush(self, index: Size) -> Bool {
+  require index < @pumps.size
+  claim result == is_held_by_traces_alone(self, index)
+
+  not @pumps[index].counts_as_feeding()
+    and @pumps[index].needs_stroke()
+    and @request_feed(index) is :granted
+    and @has_clashing_trace(index)
+}
+
+fn Skid.needs_flush(self, header: Str) -> Bool {
+  for index, pump in @pumps {
+    if pump.plan.header == header and @waits_for_flush(index) { return true }
+  }
+
+  false
+}
+
 fn Skid.should_feed(self, index: Size) -> Bool {
   require index < @pumps.size
+  claim result
+    == (not @is_halted
+      and is_needed(self, index)
+      and is_clear(self, index)
+      and is_flushed_for(self, index))
 
-  not @is_halted and @pumps[index].needs_stroke() and @request_feed(index) is :granted
+  pump = @pumps[index]
+  not @is_halted
+    and (if pump.plan.is_flush_pump() {
+      @needs_flush(pump.plan.header)
+    } else {
+      pump.needs_stroke()
+    })
+    and @request_feed(index) is :granted
+    and not @has_clashing_trace(index)
+}
+
+// This pump is about to count as feeding.
+fn leave_trace(edit traces: [Trace], pump: Pump) {
+  for edit trace in traces {
+    if trace.header == pump.plan.header and trace.chemical == pump.plan.chemical { trace.renew() }
+  }
 }
 
 // Returns the command to send to this pump's driver now, if any, and takes it as sent. A running
@@ -122,7 +250,8 @@ pub fn Skid.next_command(edit self, index: Size, is_stroke_due: Bool) -> Command
   spec was = (old @pumps)[index]
   spec may_feed = not (old @is_halted)
     and is_clear(old self, index)
-    and (was.strokes + 1) * was.plan.stroke_ul <= was.target_ul
+    and is_flushed_for(old self, index)
+    and is_needed(old self, index)
 
   claim (result == :start) == (was.phase == :stopped and may_feed)
   claim (result == :stroke) == (was.phase == :feeding and may_feed and is_stroke_due)
@@ -136,6 +265,20 @@ pub fn Skid.next_command(edit self, index: Size, is_stroke_due: Bool) -> Command
     none => was.phase
   }
 
+  // A start leaves a trace. A flush stroke is for all the traces whose chemicals aren't feeding.
+  claim every at, trace in old @traces {
+    if result == :start and leaves(was, trace) {
+      is_fresh(@traces[at])
+    } else if result == :stroke and flushes(was, trace) and every pump in old @pumps {
+      if leaves(pump, trace) { pump.phase == :stopped }
+    } {
+      @traces[at].strokes == trace.strokes
+        and @traces[at].awaits_stroke == (trace.strokes < trace.flush_strokes)
+    } else {
+      identical(@traces[at], trace)
+    }
+  }
+
   command: Command = match @pumps[index].phase {
     :unchecked => :stop
     :stopped => if @should_feed(index) { :start } else { return none }
@@ -147,6 +290,15 @@ pub fn Skid.next_command(edit self, index: Size, is_stroke_due: Bool) -> Command
       return none
     }
     :unattended | :starting | :stroking | :stopping => return none
+  }
+
+  if command is :start { leave_trace(edit @traces, @pumps[index]) }
+  if command is :stroke and @pumps[index].plan.is_flush_pump() {
+    name = @pumps[index].plan.header
+    feeding = @header(name).feeding
+    for edit trace in @traces {
+      if trace.header == name and not feeding.has(trace.chemical) { trace.note_stroke() }
+    }
   }
 
   @pumps[index].issue(command)
@@ -167,13 +319,38 @@ pub fn Skid.acknowledge(edit self, index: Size, ack: Ack) -> Bool {
     ack.command == :stop and was.phase == :stopping
   }
 
-  @pumps[index].acknowledge(ack)
+  // A commanded flush stroke counts once, if the flush pump's next answer shows that it was made.
+  claim every at, trace in old @traces {
+    if result and flushes(was, trace) {
+      not @traces[at].awaits_stroke
+        and @traces[at].strokes
+          == trace.strokes
+            + if trace.awaits_stroke and @pumps[index].strokes > was.strokes { 1 } else { 0 }
+    } else {
+      identical(@traces[at], trace)
+    }
+  }
+
+  strokes_before = @pumps[index].strokes
+  if not @pumps[index].acknowledge(ack) { return false }
+  pump = @pumps[index]
+  if pump.plan.is_flush_pump() {
+    for edit trace in @traces {
+      if trace.header == pump.plan.header { trace.note_ack(pump.strokes > strokes_before) }
+    }
+  }
+
+  true
 }
 
 pub fn Skid.lose_driver(edit self, index: Size) {
   require index < @pumps.size
   claim @pumps[index].phase == :unattended and keeps_other_pumps(old self, self, index)
+  claim every at, trace in old @traces {
+    if leaves(@pumps[index], trace) { is_fresh(@traces[at]) } else { identical(@traces[at], trace) }
+  }
 
+  leave_trace(edit @traces, @pumps[index])
   @pumps[index].lose_driver()
 }
 

@@ -1,4 +1,5 @@
 const demo: Str = embed "../demo/skid.json"
+const flushed: Str = embed "../test/flushed.json"
 
 // The demo's pumps. Only acid and hypo clash, since trim is on another header.
 const acid = 0
@@ -98,4 +99,107 @@ test "the targets are reached once no pump has room for a whole stroke" {
   short = each(0..4)
   skid.set_target(short, skid.pumps[short].plan.stroke_ul)
   expect not skid.has_reached_targets()
+}
+
+// In the plan with a flush pump, this follows acid and hypo. Its flush is three strokes.
+const water = 2
+
+// Both feeds are waiting for the run's first flush, and the flush pump has been started.
+fn flushing_skid() -> Skid {
+  var skid = Skid.new(plan.parse(flushed))
+  for index in 0..3 { skid.confirm_stop(index) }
+  skid.exchange(water, :start)
+  skid
+}
+
+// Expects the acid to wait for just so many more flush strokes.
+fn Skid.finish_flush(edit self, strokes: Size) {
+  for _ in 0..strokes {
+    expect @next_command(acid, true) is none
+    @exchange(water, :stroke)
+  }
+
+  expect @request_feed(acid) == :granted and not @waits_for_flush(acid)
+}
+
+test "a whole flush comes before the first feed, and between two that clash" {
+  var skid = flushing_skid()
+  skid.finish_flush(3)
+  skid.exchange(acid, :start)
+  skid.exchange(water, :stop)
+  for _ in 0..2 { skid.exchange(acid, :stroke) }
+  expect skid.next_command(acid, true) == :stop
+  expect skid.next_command(water, true) is none
+  expect skid.acknowledge(acid, Ack { command: :stop, counter: 2 })
+  skid.exchange(water, :start)
+  for _ in 0..3 {
+    expect skid.next_command(hypo, true) is none
+    skid.exchange(water, :stroke)
+  }
+
+  skid.exchange(water, :stop)
+  skid.exchange(hypo, :start)
+}
+
+test "a flush is the fewest whole strokes that give its volume" {
+  (flush_ul, strokes) = each((1, 1), (1000, 1), (1001, 2), (Size.largest(), 72_057_594_037_928))
+  skid = Skid.new(plan.parse(flushed.replace("2500", "{flush_ul}")))
+  expect skid.traces.map(trace => trace.flush_strokes) == [strokes, strokes, strokes]
+}
+
+test "a flush stops halfway if no feed waits for it, and goes on from there" {
+  var skid = flushing_skid()
+  skid.exchange(water, :stroke)
+  for index in [acid, hypo] { skid.set_target(index, 0) }
+  skid.exchange(water, :stop)
+  expect skid.next_command(water, true) is none
+  skid.set_target(acid, 250)
+  skid.exchange(water, :start)
+  skid.finish_flush(2)
+}
+
+test "an idle pump that loses its driver leaves a trace, and an earlier stroke doesn't flush it" {
+  var skid = flushing_skid()
+  skid.set_target(hypo, 0)
+  for _ in 0..2 { skid.exchange(water, :stroke) }
+  expect skid.next_command(water, true) == :stroke
+  skid.lose_driver(hypo)
+  skid.confirm_stop(hypo)
+  expect skid.acknowledge(water, Ack { command: :stroke, counter: 3 })
+  skid.finish_flush(3)
+}
+
+test "a feed is stopped by a trace, even if the pump that left it is confirmed stopped by then" {
+  var skid = flushing_skid()
+  skid.finish_flush(3)
+  skid.exchange(acid, :start)
+  skid.lose_driver(hypo)
+  skid.confirm_stop(hypo)
+  skid.exchange(water, :stop)
+  skid.exchange(acid, :stop)
+  skid.exchange(water, :start)
+  skid.finish_flush(3)
+}
+
+test "a flush stroke that's cut off counts once, if the fresh driver's counter has moved" {
+  (counter, strokes_left) = each((1, 2), (2, 1), (9, 1))
+  var skid = flushing_skid()
+  skid.exchange(water, :stroke)
+  expect skid.next_command(water, true) == :stroke
+  skid.lose_driver(water)
+  skid.attach_driver(water)
+  expect skid.next_command(water, true) == :stop
+  expect skid.acknowledge(water, Ack { command: :stop, counter })
+
+  // No stroke was commanded for this move.
+  expect skid.next_command(water, true) == :start
+  expect skid.acknowledge(water, Ack { command: :start, counter: counter + 1 })
+  skid.finish_flush(strokes_left)
+}
+
+test "a halt stops a flush" {
+  var skid = flushing_skid()
+  skid.halt()
+  skid.exchange(water, :stop)
+  expect skid.next_command(water, true) is none
 }
