@@ -71,6 +71,11 @@ pub fn target(pump: Pump) {
   write(:info, "target", pump, numbers: [("target_ul", pump.target_ul)])
 }
 
+// This flush pump has cleared its header of that chemical's trace.
+pub fn flushed(pump: Pump, chemical: Str) {
+  write(:info, "flushed", pump, [("chemical", "{chemical}")])
+}
+
 // The supervisor is ending, and this pump may still be on.
 pub fn unconfirmed(pump: Pump) { write(:error, "unconfirmed", pump) }
 

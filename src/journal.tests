@@ -39,6 +39,26 @@ test "an acknowledgement is logged with the pump's counter and the run's strokes
   })
 }
 
+test "each trace that goes is logged once, after the stroke that ends it" {
+  plan = rig.flushed.replace("2500", "1001").replace(`"water"]`, `"water", "acid"]`)
+  with_plant(plan, () => {
+    entries = entries_of("water", run_command("run plant").stderr)
+    expect entries.filter(
+      entry => entry.contains("flushed") or entry.contains("ack command:stroke")
+    )
+      == [
+        "level:info msg:ack command:stroke counter:1 strokes:1",
+        "level:info msg:ack command:stroke counter:2 strokes:2",
+        "level:info msg:flushed chemical:acid",
+        "level:info msg:flushed chemical:hypochlorite",
+        "level:info msg:flushed chemical:coagulant",
+        "level:info msg:ack command:stroke counter:3 strokes:3",
+        "level:info msg:ack command:stroke counter:4 strokes:4",
+        "level:info msg:flushed chemical:acid",
+      ]
+  })
+}
+
 test "an acknowledgement that isn't believed is logged, with the kill and the restart" {
   line = each("ack stop 8", "ack stroke 8", "ack start 6", "ack start")
   with_plant(demo, () => {

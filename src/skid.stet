@@ -305,6 +305,24 @@ pub fn Skid.next_command(edit self, index: Size, is_stroke_due: Bool) -> Command
   command
 }
 
+// The positions of the traces that this pump's next acknowledgement may end.
+pub fn Skid.traces_awaiting(self, index: Size) -> List<Size> {
+  require index < @pumps.size
+  claim every at in result { at < @traces.size and @traces[at].awaits_stroke }
+  claim every at, trace in @traces {
+    result.has(at) == (flushes(@pumps[index], trace) and trace.awaits_stroke)
+  }
+
+  var found = List<Size>()
+  pump = @pumps[index].plan
+  if not pump.is_flush_pump() { return found }
+  for at, trace in @traces {
+    if trace.awaits_stroke and trace.header == pump.header { found.push(at) }
+  }
+
+  found
+}
+
 pub fn Skid.acknowledge(edit self, index: Size, ack: Ack) -> Bool {
   require index < @pumps.size
   spec was = (old @pumps)[index]

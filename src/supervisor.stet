@@ -386,6 +386,15 @@ fn Supervisor.accept(edit self, index: Size, line: [u8]) -> Bool {
     }
   }
 
+  // Each trace that goes is logged, with its flush pump.
+  claim every at, was in (old @skid).traces {
+    if was.remains() and not @skid.traces[at].remains() {
+      any journal.flushed(pump, chemical) returned _ {
+        is_at(pump, @skid, index) and chemical == was.chemical
+      }
+    }
+  }
+
   claim before Watchdog.note_beat { protocol.parse_message(line) == :beat }
   claim before Watchdog.note_ack { Skid.acknowledge returned true }
 
@@ -401,6 +410,7 @@ fn Supervisor.accept(edit self, index: Size, line: [u8]) -> Bool {
     :beat => @links[index].dog.note_beat(@watch.elapsed)
     :ack(ack) => {
       strokes_before = @skid.pumps[index].strokes
+      awaiting = @skid.traces_awaiting(index)
       if not @skid.acknowledge(index, ack) { return false }
       pump = @skid.pumps[index]
       edit link = @links[index]
@@ -410,6 +420,10 @@ fn Supervisor.accept(edit self, index: Size, line: [u8]) -> Bool {
       }
 
       journal.ack(pump, ack)
+      for at in awaiting {
+        trace = @skid.traces[at]
+        if not trace.remains() { journal.flushed(pump, trace.chemical) }
+      }
     }
   }
 
