@@ -1,13 +1,14 @@
 // What the operator can type while the skid runs, and the status that's printed.
 import unicode
-import ./pump { Pump }
 import ./skid { Skid }
 
-pub type Request = target(pump: Size, microlitres: Size) | status | quit
+pub type Request = target(pump: Size, microlitres: Size) | flush(pump: Size) | status | quit
 
 pub table Mistake | message: Str {
-  unknown_request | "the commands are: target PUMP MICROLITRES, status, quit"
+  unknown_request | "the commands are: target PUMP MICROLITRES, flush HEADER, status, quit"
   unknown_pump    | "there's no such pump"
+  unknown_header  | "there's no such header"
+  no_flush_pump   | "that header has no flush pump"
   takes_no_target | "a flush pump has no target"
   bad_volume      | "a target is a whole number of microlitres"
   long_line       | "a line can't be over 1024 bytes"
@@ -62,20 +63,33 @@ pub fn LineBuffer.add(edit self, byte: u8) -> List<u8>? {
 }
 
 // Returns none for a blank line.
-pub fn parse(line: [u8], pumps: [Pump]) -> Request? {
-  claim if succeeds and result is some(:target(index, _)) { index < pumps.size }
+pub fn parse(line: [u8], skid: Skid) -> Request? {
+  claim if succeeds and result is some(:target(index, _)) { index < skid.pumps.size }
   claim if succeeds and result is some(:target(index, microlitres)) {
     line.words().list() is ["target", name, digits]
-      and pumps[index].plan.name.bytes == name
-      and pumps[index].plan.flush_ul is none
+      and skid.pumps[index].plan.name.bytes == name
+      and skid.pumps[index].plan.flush_ul is none
       and digits.parse_digits(10) is some(number)
       and number == microlitres
   }
 
+  claim if succeeds and result is some(:flush(index)) {
+    index < skid.pumps.size
+      and line.words().list() is ["flush", name]
+      and skid.pumps[index].plan.header.bytes == name
+      and skid.pumps[index].plan.flush_ul is not none
+  }
+
+  pumps = skid.pumps
   match line.words().list() {
     [] => none
     ["status"] => :status
     ["quit"] => :quit
+    ["flush", name] => {
+      if not skid.headers.any(header => header.bytes == name) { fail Mistake.unknown_header }
+      index = pumps.find_where(pump => pump.plan.is_flush_pump() and pump.plan.header.bytes == name)
+      :flush(index else fail Mistake.no_flush_pump)
+    }
     ["target", name, digits] => {
       index = pumps.find_where(pump => pump.plan.name.bytes == name) else fail Mistake.unknown_pump
       if pumps[index].plan.is_flush_pump() { fail Mistake.takes_no_target }
@@ -121,7 +135,10 @@ fn state(skid: Skid, index: Size) -> Text {
     :unattended | :unchecked => "no driver, counts as feeding"
     :stopping => "stop unconfirmed, counts as feeding"
     :starting | :feeding | :stroking => "feeding"
-    :stopped if pump.plan.is_flush_pump() => "standing by"
+    :stopped if pump.plan.is_flush_pump() => {
+      is_unfinished = skid.flush_requests.has(pump.plan.header)
+      if skid.is_halted and is_unfinished { "stopped short" } else { "standing by" }
+    }
     :stopped if not pump.needs_stroke() => "done"
     :stopped if skid.is_halted => "stopped short"
     :stopped if skid.waits_for_flush(index) => "waiting for a flush"

@@ -20,6 +20,7 @@ claim never uses children.Children.send except [supervisor.Supervisor.send_next_
 claim never uses Skid.next_command except [supervisor.Supervisor.send_next_command]
 claim never uses Skid.acknowledge except [supervisor.Supervisor.accept]
 claim never uses Skid.set_target except [supervisor.Supervisor.obey]
+claim never uses Skid.request_flush except [supervisor.Supervisor.obey]
 claim never uses supervisor.Supervisor.obey except [supervisor.Supervisor.read_requests]
 claim never uses Skid.attach_driver except [supervisor.Supervisor.launch]
 
@@ -109,6 +110,9 @@ fn exit_code_for(ended: Skid) -> u8 {
 
   // The harm: the operator isn't warned of a pump that was left on.
   claim if ended.pumps.any(pump => pump.is_enabled) { result == 3 }
+
+  // The harm: a header is opened for work before its flush is finished.
+  claim if result == 0 { ended.flush_requests.is_empty() }
 
   if not ended.is_all_stopped() { 3 } else if not ended.has_reached_targets() { 1 } else { 0 }
 }

@@ -1,15 +1,18 @@
 // All the pumps of a skid, and the choice of each one's next command. A pump is known by its
 // position in the plan.
 import ./interlock { Header, Table }
-import ./plan { Plan }
+import ./plan { Name, Plan }
 import ./protocol { Ack, Command }
 import ./pump { Pump, has_taken_in, is_believable }
 import ./trace { Trace, at_start, is_flushed_by, is_fresh }
 
 pub type Skid {
+  pub readonly headers: List<Name>,
   pub readonly incompatible: Table,
   pub readonly pumps: List<Pump>,
   pub readonly traces: List<Trace>,
+  // The headers whose typed flush is unfinished.
+  pub readonly flush_requests: Set<Text> = Set(),
   // Once it's halted, every feed is stopped and none starts, whatever the targets are.
   pub readonly is_halted: Bool = false,
 }
@@ -67,6 +70,10 @@ pub type Skid {
     identical(@traces, old @traces)
   }
 
+  claim every method except [request_flush, acknowledge, set_target, end_flush_if_clean] {
+    identical(@flush_requests, old @flush_requests)
+  }
+
 spec fn clash(incompatible: Table, a: Pump, b: Pump) -> Bool {
   a.plan.header == b.plan.header and incompatible.forbids(a.plan.chemical, b.plan.chemical)
 }
@@ -107,13 +114,40 @@ spec fn is_held_by_traces_alone(skid: Skid, index: Int) -> Bool {
     and not is_flushed_for(skid, index)
 }
 
-// A dosing pump is needed by its target, and a flush pump by a feed that waits for it.
+// All of this header's dosing pumps have reached their targets and are confirmed stopped.
+spec fn is_dosed(skid: Skid, header: Str) -> Bool {
+  every pump in skid.pumps {
+    if pump.plan.header == header and pump.plan.flush_ul is none {
+      pump.phase == :stopped and not has_room(pump)
+    }
+  }
+}
+
+spec fn is_traceless(skid: Skid, header: Str) -> Bool {
+  every trace in skid.traces {
+    if trace.header == header { trace.strokes >= trace.flush_strokes }
+  }
+}
+
+// The typed flush of this pump's header has ended if it's finished, and no other has changed.
+spec fn ends_finished_flush(was: Skid, skid: Skid, index: Int) -> Bool {
+  header = skid.pumps[index].plan.header
+  every name: Text {
+    skid.flush_requests.has(name)
+      == (was.flush_requests.has(name)
+        and not (name == header and is_dosed(skid, header) and is_traceless(skid, header)))
+  }
+}
+
+// A dosing pump is needed by its target, and a flush pump by a typed flush or a feed that waits.
 spec fn is_needed(skid: Skid, index: Int) -> Bool {
   pump = skid.pumps[index]
   if pump.plan.flush_ul is none { return has_room(pump) }
-  any other in 0..skid.pumps.size {
-    skid.pumps[other].plan.header == pump.plan.header and is_held_by_traces_alone(skid, other)
-  }
+  header = pump.plan.header
+  (skid.flush_requests.has(header) and is_dosed(skid, header) and not is_traceless(skid, header))
+    or any other in 0..skid.pumps.size {
+      skid.pumps[other].plan.header == header and is_held_by_traces_alone(skid, other)
+    }
 }
 
 spec fn keeps_other_pumps(was: Skid, skid: Skid, index: Int) -> Bool {
@@ -132,6 +166,7 @@ pub fn Skid.new(plan: Plan) -> Skid {
 
   claim every pair in plan.incompatible { result.incompatible.forbids(pair.0, pair.1) }
   claim result.incompatible == plan.table() and not result.is_halted
+  claim result.flush_requests.is_empty()
 
   // A header with a flush pump begins with a trace of every other chemical, and the rest with none.
   claim every pump in plan.pumps {
@@ -149,6 +184,7 @@ pub fn Skid.new(plan: Plan) -> Skid {
   }
 
   Skid {
+    headers: plan.headers,
     incompatible: plan.table(),
     pumps: plan.pumps.map(each => Pump.new(each)),
     traces: at_start(plan),
@@ -208,7 +244,27 @@ pub fn Skid.waits_for_flush(self, index: Size) -> Bool {
     and @has_clashing_trace(index)
 }
 
+fn Skid.has_finished_dosing(self, header: Str) -> Bool {
+  claim result == is_dosed(self, header)
+
+  @pumps.all(pump => {
+    pump.plan.header != header
+      or pump.plan.is_flush_pump()
+      or not (pump.counts_as_feeding() or pump.needs_stroke())
+  })
+}
+
+fn Skid.has_trace(self, header: Str) -> Bool {
+  claim result == not is_traceless(self, header)
+
+  @traces.any(trace => trace.remains() and trace.header == header)
+}
+
 fn Skid.needs_flush(self, header: Str) -> Bool {
+  if @flush_requests.has(header) and @has_finished_dosing(header) and @has_trace(header) {
+    return true
+  }
+
   for index, pump in @pumps {
     if pump.plan.header == header and @waits_for_flush(index) { return true }
   }
@@ -349,6 +405,12 @@ pub fn Skid.acknowledge(edit self, index: Size, ack: Ack) -> Bool {
     }
   }
 
+  claim if result {
+    ends_finished_flush(old self, self, index)
+  } else {
+    identical(@flush_requests, old @flush_requests)
+  }
+
   strokes_before = @pumps[index].strokes
   if not @pumps[index].acknowledge(ack) { return false }
   pump = @pumps[index]
@@ -358,6 +420,7 @@ pub fn Skid.acknowledge(edit self, index: Size, ack: Ack) -> Bool {
     }
   }
 
+  @end_flush_if_clean(index)
   true
 }
 
@@ -383,8 +446,35 @@ pub fn Skid.set_target(edit self, index: Size, target_ul: Size) {
   require index < @pumps.size
   claim @pumps[index].target_ul == target_ul and @pumps[index].phase == (old @pumps)[index].phase
   claim keeps_other_pumps(old self, self, index)
+  claim ends_finished_flush(old self, self, index)
 
   @pumps[index].set_target(target_ul)
+  @end_flush_if_clean(index)
+}
+
+// Asks for this flush pump's header to be left clean.
+pub fn Skid.request_flush(edit self, index: Size) {
+  require index < @pumps.size
+  spec header = (old @pumps)[index].plan.header
+  claim identical(@pumps, old @pumps)
+  claim @flush_requests.has(header) == not (is_dosed(self, header) and is_traceless(self, header))
+  claim every name: Text {
+    if name != header { @flush_requests.has(name) == (old @flush_requests).has(name) }
+  }
+
+  @flush_requests.add(@pumps[index].plan.header)
+  @end_flush_if_clean(index)
+}
+
+// A header can be without traces between two feeds, and that doesn't end its typed flush.
+fn Skid.end_flush_if_clean(edit self, index: Size) {
+  require index < @pumps.size
+  claim ends_finished_flush(old self, self, index) and identical(@pumps, old @pumps)
+
+  header = @pumps[index].plan.header
+  if @flush_requests.has(header) and @has_finished_dosing(header) and not @has_trace(header) {
+    @flush_requests.swap_remove(header)
+  }
 }
 
 pub fn Skid.halt(edit self) {
@@ -399,11 +489,13 @@ pub fn Skid.is_all_stopped(self) -> Bool {
   @pumps.all(pump => not pump.counts_as_feeding())
 }
 
-// Whether every pump is within one stroke of its target, or past it.
+// Whether every pump is within one stroke of its target, or past it, and no typed flush is
+// unfinished.
 pub fn Skid.has_reached_targets(self) -> Bool {
-  claim result == every pump in @pumps {
-    pump.target_ul - pump.strokes * pump.plan.stroke_ul < pump.plan.stroke_ul
-  }
+  claim result
+    == (@flush_requests.is_empty() and every pump in @pumps {
+      pump.target_ul - pump.strokes * pump.plan.stroke_ul < pump.plan.stroke_ul
+    })
 
-  @pumps.all(pump => not pump.needs_stroke())
+  @flush_requests.is_empty() and @pumps.all(pump => not pump.needs_stroke())
 }

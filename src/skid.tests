@@ -203,3 +203,30 @@ test "a halt stops a flush" {
   skid.exchange(water, :stop)
   expect skid.next_command(water, true) is none
 }
+
+test "a typed flush outlasts a header that's clean between feeds, unless those are called off" {
+  var skid = flushing_skid()
+  skid.request_flush(water)
+  skid.finish_flush(3)
+  skid.set_target(acid, 0)
+  expect skid.flush_requests.has("inlet")
+  skid.set_target(hypo, 0)
+  expect skid.has_reached_targets()
+}
+
+test "a typed flush pauses for a lost driver, and a stroke that's answered in a shutdown ends it" {
+  var skid = flushing_skid()
+  for index in [acid, hypo] { skid.set_target(index, 0) }
+  skid.request_flush(water)
+  skid.exchange(water, :stroke)
+  skid.lose_driver(acid)
+  skid.exchange(water, :stop)
+  skid.confirm_stop(acid)
+  skid.exchange(water, :start)
+  for _ in 0..2 { skid.exchange(water, :stroke) }
+  expect skid.next_command(water, true) == :stroke
+  skid.halt()
+  expect not skid.has_reached_targets()
+  expect skid.acknowledge(water, Ack { command: :stroke, counter: 4 })
+  expect skid.has_reached_targets()
+}

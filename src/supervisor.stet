@@ -249,11 +249,17 @@ fn Supervisor.obey(edit self, line: [u8]) {
     console.parse returned some(:target(index, target_ul))
   }
 
-  request = console.parse(line, @skid.pumps) catch mistake { return refuse(mistake) }
+  claim before Skid.request_flush(_, index) { console.parse returned some(:flush(index)) }
+
+  request = console.parse(line, @skid) catch mistake { return refuse(mistake) }
 
   match request else return {
     :quit => @halt()
     :status => Replies.add(console.status(@skid))
+    :flush(index) => {
+      @skid.request_flush(index)
+      Replies.add("ok")
+    }
     :target(index, microlitres) => {
       @skid.set_target(index, microlitres)
       journal.target(@skid.pumps[index])

@@ -1,5 +1,5 @@
 // These tests run the whole program on headers that have flush pumps.
-import server/scenarios { run_command, write_file }
+import server/scenarios { run_command, start_command, wait, write_file }
 import ./rig { device, events, flushed, with_plant }
 
 with scenarios
@@ -102,5 +102,94 @@ test "a plan with an unfit flush pump is refused by that pump's name" {
   with_plant(plan_with([flushing("water", "water", "inlet", 1000, 2500), unfit]), () => {
     run = run_command("run plant")
     expect run.exit_code == 2 and run.stdout == "" and run.stderr.contains(name)
+  })
+}
+
+test "a typed flush follows the doses, and asking again adds nothing" {
+  with_plant(flushed, () => {
+    run = run_command("run plant", input: "flush inlet\nflush inlet\n")
+    expect run.exit_code == 0 and run.stdout == """
+      ok
+      ok
+      pump   header  chemical      strokes  dosed_ul  target_ul  state
+      acid   inlet   acid                2       500        500  done
+      hypo   inlet   hypochlorite        2       800        800  done
+      water  inlet   water               9      9000          -  standing by
+
+      """
+  })
+}
+
+fn nothing_to_dose() -> Text { flushed.replace(": 500}", ": 0}").replace(": 800}", ": 0}") }
+
+test "a run that's stopped before its typed flush is finished is short" {
+  with_plant(nothing_to_dose(), () => {
+    run = run_command("run plant", input: "flush inlet\nquit\n")
+    expect run.exit_code == 1 and run.stdout == """
+      ok
+      pump   header  chemical      strokes  dosed_ul  target_ul  state
+      acid   inlet   acid                0         0          0  done
+      hypo   inlet   hypochlorite        0         0          0  done
+      water  inlet   water               0         0          -  stopped short
+
+      """
+  })
+}
+
+test "a signal stops a typed flush halfway" {
+  with_plant(nothing_to_dose(), () => {
+    skid = start_command("run plant", piped_input: "flush inlet\n")
+    wait(250ms)
+    skid.signal(:term)
+    expect skid.wait_for_exit(1s) == 1 and device("water") == "off 2"
+    expect skid.stdout().ends_with("-  stopped short\n")
+  })
+}
+
+test "a target that's raised during a typed flush is dosed first, and one after it isn't flushed" {
+  (pause, strokes) = each((250ms, 6), (1s, 3))
+  with_plant(nothing_to_dose(), () => {
+    skid = start_command("run plant")
+    skid.type_text("flush inlet\n")
+    wait(pause)
+    skid.type_text("target acid 250\n")
+    skid.close_input()
+    expect skid.wait_for_exit(1m) == 0
+    expect device("acid") == "off 1" and device("water") == "off {strokes}"
+  })
+}
+
+test "a typed flush of a clean header is finished at once" {
+  with_plant(nothing_to_dose(), () => {
+    skid = start_command("run plant")
+    skid.type_text("flush inlet\n")
+    wait(1s)
+    skid.type_text("flush inlet\nquit\n")
+    expect skid.wait_for_exit(1s) == 0 and device("water") == "off 3"
+    expect skid.stdout().ends_with("-  standing by\n")
+  })
+}
+
+test "a flush that can't be asked for is refused, and changes nothing" {
+  plan = plan_with([
+    dosing("acid", "acid", "inlet", 250, 249),
+    dosing("hypo", "hypochlorite", "inlet", 400, 0),
+    dosing("alum", "coagulant", "inlet", 1000, 2000),
+    flushing("water", "water", "inlet", 1000, 2500),
+  ])
+  with_plant(plan, () => {
+    run = run_command("run plant", input: "target water 1000\nflush outlet\nflush water\nflush\n")
+    expect run.exit_code == 0 and run.stdout == """
+      error: a flush pump has no target
+      error: that header has no flush pump
+      error: there's no such header
+      error: the commands are: target PUMP MICROLITRES, flush HEADER, status, quit
+      pump   header  chemical      strokes  dosed_ul  target_ul  state
+      acid   inlet   acid                0         0        249  done
+      hypo   inlet   hypochlorite        0         0          0  done
+      alum   inlet   coagulant           2      2000       2000  done
+      water  inlet   water               0         0          -  standing by
+
+      """
   })
 }
