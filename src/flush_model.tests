@@ -1,0 +1,194 @@
+// Compares the skid with a slow model of the rules for flushing, which works from the run's
+// history.
+import ./plan
+import ./protocol { Ack, Command }
+import ./skid { Skid }
+
+// Acid and ammonia may meet each other, but not hypochlorite. A flush pump comes first on one
+// header, and last on the other.
+table Place | chemical: Str  | header: Str | flush_strokes: Int {
+  water     | "water"        | "inlet"     | 3
+  acid      | "acid"         | "inlet"     | 0
+  hypo      | "hypochlorite" | "inlet"     | 0
+  acid2     | "acid"         | "inlet"     | 0
+  ammonia   | "ammonia"      | "inlet"     | 0
+  dilution  | "water"        | "inlet"     | 0
+  trim      | "hypochlorite" | "outlet"    | 0
+  rinse     | "water"        | "outlet"    | 2
+}
+
+const chemicals: List<Text> = ["acid", "hypochlorite", "ammonia", "water"]
+
+fn may_meet(a: Str, b: Str) -> Bool {
+  a == b or a == "water" or b == "water" or (a != "hypochlorite" and b != "hypochlorite")
+}
+
+fn new_skid() -> Skid {
+  pumps = Place.all.map(place => {
+    amount = match place.flush_strokes {
+      0 => `"target_ul": 10`
+      else => "\"flush_ul\": {place.flush_strokes * 10 - 9}"
+    }
+
+    "\{\"name\": \"{place.name}\", \"chemical\": \"{place.chemical}\", "
+      + "\"header\": \"{place.header}\", \"stroke_ul\": 10, \"stroke_ms\": 1, {amount}}"
+  })
+
+  lists =
+    `"headers": ["inlet", "outlet"], "chemicals": ["acid", "hypochlorite", "ammonia", "water"]`
+  pairs = `"incompatible": [["acid", "hypochlorite"], ["hypochlorite", "ammonia"]]`
+  Skid.new(plan.parse("\{{lists}, {pairs}, \"pumps\": [{pumps.join(", ")}]}"))
+}
+
+// The skid is only asked for its pumps' phases and doses, which have their own tests.
+type Model {
+  skid: Skid,
+  now: Int = 0,
+  // When each pump last counted as feeding.
+  fed_at: [Int; 8] = [0; 8],
+  counters: [Size; 8] = [0; 8],
+  unanswered_at: [Int?; 8] = [none; 8],
+  // Each acknowledged stroke, and when it was commanded.
+  strokes: List<(Place, Int)> = [],
+  requests: Set<Text> = Set(),
+}
+
+fn Model.is_stopped(self, place: Place) -> Bool { @skid.pumps[Int(place)].phase is :stopped }
+fn Model.is_short(self, place: Place) -> Bool { @skid.pumps[Int(place)].needs_stroke() }
+
+fn dosing_pumps(header: Str) -> List<Place> {
+  Place.all.filter(place => place.header == header and place.flush_strokes == 0)
+}
+
+fn flush_pump(header: Str) -> Place {
+  if header == "inlet" { :water } else { :rinse }
+}
+
+fn Model.traces(self, header: Str) -> List<Text> {
+  flusher = flush_pump(header)
+  chemicals.filter(chemical => {
+    feeders = dosing_pumps(header).filter(place => place.chemical == chemical)
+    since = feeders.map(place => @fed_at[Int(place)]).max() else 0
+    given = @strokes.count(((place, at)) => place == flusher and at > since)
+    chemical != flusher.chemical and given < flusher.flush_strokes
+  })
+}
+
+fn Model.has_rival(self, place: Place) -> Bool {
+  dosing_pumps(place.header)
+    .any(other => not may_meet(place.chemical, other.chemical) and not @is_stopped(other))
+}
+
+fn Model.is_tainted(self, place: Place) -> Bool {
+  @traces(place.header).any(chemical => not may_meet(place.chemical, chemical))
+}
+
+fn Model.is_waiting(self, place: Place) -> Bool {
+  @is_short(place) and @is_stopped(place) and not @has_rival(place) and @is_tainted(place)
+}
+
+fn Model.is_dosed(self, header: Str) -> Bool {
+  dosing_pumps(header).all(place => @is_stopped(place) and not @is_short(place))
+}
+
+fn Model.may_run(self, place: Place) -> Bool {
+  if place.flush_strokes == 0 {
+    return @is_short(place) and not @has_rival(place) and not @is_tainted(place)
+  }
+
+  (@requests.has(place.header) and @is_dosed(place.header))
+    or dosing_pumps(place.header).any(other => @is_waiting(other))
+}
+
+// Takes in what has just happened, and compares the skid's traces and requests with the model's.
+fn Model.tick(edit self) {
+  for place in Place.all {
+    if not @is_stopped(place) { @fed_at[Int(place)] = @now }
+  }
+
+  for header in ["inlet", "outlet"] {
+    traces = @traces(header)
+    if traces.is_empty() and @is_dosed(header) { @requests.swap_remove(header) }
+    left = @skid.traces.filter(trace => trace.header == header and trace.remains())
+    expect left.map(trace => trace.chemical) == traces
+  }
+
+  expect @skid.flush_requests == @requests
+  @now += 1
+}
+
+// The pump gets a fresh driver, its next command or its answer, whichever it's waiting for.
+fn Model.advance(edit self, place: Place) {
+  index = Int(place)
+  phase = @skid.pumps[index].phase
+  if phase is :unattended {
+    @skid.attach_driver(index)
+  } else if phase.awaited is some(command) {
+    if command is :stroke { @counters[index] += 1 }
+    has_moved = @counters[index] != @skid.pumps[index].counter
+    if @unanswered_at[index].take() is some(at) and has_moved { @strokes.push((place, at)) }
+    expect @skid.acknowledge(index, Ack { command, counter: @counters[index] })
+  } else {
+    expected: Command? = match phase {
+      :stopped => if @may_run(place) { :start } else { none }
+      :feeding if @may_run(place) => :stroke
+      else => :stop
+    }
+
+    expect @skid.waits_for_flush(index) == @is_waiting(place)
+    expect @skid.next_command(index, true) == expected
+    if expected is none { return }
+    if expected == :stroke { @unanswered_at[index] = @now }
+  }
+
+  @tick()
+}
+
+fn Model.run(edit self, rounds: Int, slow: Place?) {
+  for _ in 0..rounds {
+    for place in Place.all {
+      if place != slow { @advance(place) }
+    }
+  }
+}
+
+type Rounds = Int where 1 <= it <= 12
+type Strokes = Int where 0 <= it <= 3
+
+type Step =
+  | run(Rounds, slow: Place?)
+  | lose(Place, after_stroke: Bool)
+  | ask(Place, more: Strokes)
+  | flush(Place)
+
+type Steps = List<(Step, Rounds)> where it.size <= 16
+
+test "the skid flushes just as the model does, and always finishes" (steps: Steps) {
+  set_time_limit(120s)
+  var model = Model { skid: new_skid() }
+  for (step, rounds) in steps {
+    match step {
+      :run(count, slow) => model.run(count, slow)
+      :lose(place, after_stroke) => {
+        if after_stroke and model.skid.pumps[Int(place)].phase is :stroking {
+          model.counters[Int(place)] += 1
+        }
+
+        model.skid.lose_driver(Int(place))
+      }
+      :ask(place, more) => if place.flush_strokes == 0 {
+        model.skid.set_target(Int(place), (model.skid.pumps[Int(place)].strokes + more) * 10)
+      }
+      :flush(place) => {
+        model.skid.request_flush(Int(flush_pump(place.header)))
+        model.requests.add(place.header)
+      }
+    }
+
+    model.tick()
+    model.run(rounds - 1, none)
+  }
+
+  model.run(100, none)
+  expect model.skid.has_reached_targets() and model.skid.is_all_stopped()
+}
