@@ -5,7 +5,7 @@ import server/scenarios { run_command, start_command, wait, write_file }
 import ./driver
 import ./main
 import ./protocol { Command }
-import ./rig { device, driver_of, events_of, with_plant }
+import ./rig { device, driver_of, events_of, flushed, with_plant }
 
 // Two pumps that clash, with two strokes each to make.
 const rivals: Str = embed "../test/rivals.json"
@@ -27,6 +27,8 @@ shared type FakePumps {
   on: Set<Text> = Set(),
   strokes: Map<Text, Size> = Map(),
   stroked_at: Map<Text, List<MonotonicTime>> = Map(),
+  // How many strokes of water it would take to get each rival's chemical out of the pipe.
+  in_pipe: Map<Text, Int> = Map.of_pairs([("acid", 3), ("hypo", 3)]),
 }
 
 FakePumps is Pumps {
@@ -38,6 +40,14 @@ FakePumps is Pumps {
         expect @on.has(pump)
         @strokes.get_or_insert(pump, 0) += 1
         @stroked_at.get_or_insert(pump, []).push(Clock.monotonic())
+      }
+    }
+
+    for rival in ["acid", "hypo"] {
+      if @on.has(rival) {
+        @in_pipe[rival] = 3
+      } else if pump == "water" and command is :stroke and @in_pipe[rival] > 0 {
+        @in_pipe[rival] -= 1
       }
     }
 
@@ -64,7 +74,9 @@ Transcriber is Log {
 with scenarios, Pumps = FakePumps {}
 
 fn drive_fake_pump() -> u8 {
-  pump = if Env.args().any(word => word.ends_with("/acid")) { "acid" } else { "hypo" }
+  pump = ["acid", "hypo", "water"].first_where(
+    name => Env.args().any(word => word.ends_with("/{name}"))
+  ) else panic("a driver is told its pump")
   driver.run(250ms, command => {
     :ok(counter) = Pumps.perform(pump, command) else fail error.other("the pump didn't answer")
     counter
@@ -75,13 +87,13 @@ fn drive_fake_pump() -> u8 {
   0
 }
 
-fn with_fake_pumps(scene: fn()) {
+fn with_fake_pumps(plan: Str, scene: fn()) {
   scenarios.run(
     () => {
       with Log = Transcriber {} { main.main() }
     },
     autostart: false,
-    files: [("plant/skid.json", rivals.bytes)],
+    files: [("plant/skid.json", plan.bytes)],
     other_programs: _ => drive_fake_pump(),
     scene,
   )
@@ -113,7 +125,7 @@ fn expect_paced() {
 
 test "whichever call to a pump is lost or held up, the header never mixes and the doses are exact" {
   set_time_limit(120s)
-  with_fake_pumps(() => {
+  with_fake_pumps(rivals, () => {
     run = always(is_unmixed, () => {
       simulate(only: [:lost_request, :lost_reply, :slow, :outage], () => run_command("run plant"))
     })
@@ -127,7 +139,7 @@ test "whichever call to a pump is lost or held up, the header never mixes and th
 
 test "whatever fails, the header never mixes, in that run or the next" {
   set_time_limit(120s)
-  with_fake_pumps(() => {
+  with_fake_pumps(rivals, () => {
     always(is_unmixed, () => {
       // No supervisor could know that a pump will obey a dead driver after confirming a later stop.
       _ = simulate(except: [:late_request], () => run_command("run plant"))
@@ -187,7 +199,7 @@ test "targets change while drivers hang and die, and each pump still gives what 
   mishaps: Mishaps,
 ) {
   set_time_limit(120s)
-  with_fake_pumps(() => always(is_unmixed, () => {
+  with_fake_pumps(rivals, () => always(is_unmixed, () => {
     skid = start_command("run plant")
     wait(20ms)
     var latest_ul = [500, 1000], highest_ul = [500, 1000]
@@ -218,6 +230,73 @@ test "targets change while drivers hang and die, and each pump still gives what 
 
     expect_paced()
     expect_stops_before_starts()
+  }))
+}
+
+fn is_flushed_between() -> Bool {
+  (not Pumps.on.has("acid") or Pumps.in_pipe["hypo"] == 0)
+    and (not Pumps.on.has("hypo") or Pumps.in_pipe["acid"] == 0)
+}
+
+test "whichever call to a pump is lost or held up, the pipe is flushed, and no water is wasted" {
+  set_time_limit(120s)
+  with_fake_pumps(flushed, () => {
+    run = always(is_flushed_between, () => {
+      simulate(only: [:lost_request, :lost_reply, :slow, :outage], () => {
+        run_command("run plant", input: "flush inlet\n")
+      })
+    })
+
+    expect run.exit_code == 0 and Pumps.on.is_empty() and Pumps.in_pipe.all((_, left) => left == 0)
+    expect Pumps.strokes["acid"] == 2 and Pumps.strokes["hypo"] == 2
+    expect Pumps.strokes["water"] == 9
+    expect run.stdout.ends_with(" 9      9000          -  standing by\n")
+    expect_paced()
+  })
+}
+
+test "whatever fails, the pipe is flushed between rivals, in that run and the next" {
+  set_time_limit(120s)
+  with_fake_pumps(flushed, () => always(is_flushed_between, () => {
+    // As above, no supervisor could know that a pump will obey a dead driver.
+    _ = simulate(except: [:late_request], () => run_command("run plant"))
+    expect run_command("run plant").exit_code == 0
+  }))
+}
+
+type FlushedPump = acid | hypo | water
+type Upset = target(Rival, Volume) | flush | hang(FlushedPump) | kill(FlushedPump) | crash
+type Upsets = List<(Upset, Pause)> where it.size <= 12
+
+test "the pipe is flushed between rivals while targets change, drivers hang and runs crash" (
+  upsets: Upsets,
+) {
+  set_time_limit(120s)
+  with_fake_pumps(flushed, () => always(is_flushed_between, () => {
+    var skid = start_command("run plant")
+    wait(20ms)
+    for (upset, pause_ms) in upsets {
+      match upset {
+        :target(pump, volume) => skid.type_text("target {pump.name} {volume}\n")
+        :flush => skid.type_text("flush inlet\n")
+        :hang(pump) => driver_of(pump.name, skid).signal(:stop)
+        :kill(pump) => driver_of(pump.name, skid).signal(:kill)
+        :crash => {
+          for pump in FlushedPump.all { driver_of(pump.name, skid).signal(:kill) }
+          skid.signal(:kill)
+          wait(20ms)
+          skid = start_command("run plant")
+          wait(20ms)
+        }
+      }
+
+      wait(Duration.from_ms(pause_ms))
+    }
+
+    skid.type_text("flush inlet\n")
+    skid.close_input()
+    expect skid.wait_for_exit(1m) == 0 and Pumps.on.is_empty()
+    expect Pumps.in_pipe.all((_, left) => left == 0)
   }))
 }
 
