@@ -130,6 +130,11 @@ fn state(skid: Skid, index: Size) -> Text {
 
   claim if result == "done" { not skid.pumps[index].needs_stroke() }
 
+  // The harm: the run ends with a header that the operator takes for clean.
+  claim if result == "standing by" and skid.is_halted {
+    not skid.flush_requests.has(skid.pumps[index].plan.header)
+  }
+
   pump = skid.pumps[index]
   match pump.phase {
     :unattended | :unchecked => "no driver, counts as feeding"

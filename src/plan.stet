@@ -70,7 +70,7 @@ pub Mistake is Shown {
 
 // No name can slip past the table, no two pumps share a device, and every flush pump is fit to be
 // one.
-spec fn is_sound(plan: Plan) -> Bool {
+pub spec fn is_sound(plan: Plan) -> Bool {
   (every pair in plan.incompatible {
     plan.chemicals.has(pair.0) and plan.chemicals.has(pair.1) and pair.0 != pair.1
   })

@@ -1,10 +1,10 @@
 // All the pumps of a skid, and the choice of each one's next command. A pump is known by its
 // position in the plan.
 import ./interlock { Header, Table }
-import ./plan { Name, Plan }
+import ./plan { Name, Plan, is_sound }
 import ./protocol { Ack, Command }
 import ./pump { Pump, has_taken_in, is_believable }
-import ./trace { Trace, at_start, is_flushed_by, is_fresh }
+import ./trace { Trace, at_start, has_trace_for, is_flushed_by, is_fresh }
 
 pub type Skid {
   pub readonly headers: List<Name>,
@@ -54,6 +54,13 @@ pub type Skid {
   claim every trace in @traces {
     every pump in @pumps {
       if leaves(pump, trace) and pump.phase != :stopped { is_fresh(trace) }
+    }
+  }
+
+  // A flush pump's own chemical leaves no trace.
+  claim every trace in @traces {
+    every pump in @pumps {
+      if flushes(pump, trace) { not leaves(pump, trace) }
     }
   }
 
@@ -157,6 +164,7 @@ spec fn keeps_other_pumps(was: Skid, skid: Skid, index: Int) -> Bool {
 }
 
 pub fn Skid.new(plan: Plan) -> Skid {
+  proved require is_sound(plan)
   claim every pump in result.pumps { pump.phase == :unattended }
   claim result.pumps.size == plan.pumps.size
   claim every index, pump in result.pumps { identical(pump.plan, plan.pumps[index]) }
@@ -170,11 +178,7 @@ pub fn Skid.new(plan: Plan) -> Skid {
 
   // A header with a flush pump begins with a trace of every other chemical, and the rest with none.
   claim every pump in plan.pumps {
-    every chemical in plan.chemicals {
-      if pump.flush_ul is not none and chemical != pump.chemical {
-        any trace in result.traces { is_flushed_by(trace, pump) and trace.chemical == chemical }
-      }
-    }
+    every chemical in plan.chemicals { has_trace_for(result.traces, pump, chemical) }
   }
 
   claim every trace in result.traces {
@@ -298,6 +302,12 @@ fn leave_trace(edit traces: [Trace], pump: Pump) {
   }
 }
 
+fn note_flush_stroke(edit traces: [Trace], header: Str, feeding: [Text]) {
+  for edit trace in traces {
+    if trace.header == header and not feeding.has(trace.chemical) { trace.note_stroke() }
+  }
+}
+
 // Returns the command to send to this pump's driver now, if any, and takes it as sent. A running
 // feed has to be granted again before each stroke, since a pump that clashes with it may have lost
 // its driver.
@@ -335,6 +345,11 @@ pub fn Skid.next_command(edit self, index: Size, is_stroke_due: Bool) -> Command
     }
   }
 
+  // The harm: water is poured in that can flush nothing.
+  claim if result == :stroke and was.plan.flush_ul is not none {
+    any trace in @traces { trace.header == was.plan.header and trace.awaits_stroke }
+  }
+
   command: Command = match @pumps[index].phase {
     :unchecked => :stop
     :stopped => if @should_feed(index) { :start } else { return none }
@@ -352,9 +367,13 @@ pub fn Skid.next_command(edit self, index: Size, is_stroke_due: Bool) -> Command
   if command is :stroke and @pumps[index].plan.is_flush_pump() {
     name = @pumps[index].plan.header
     feeding = @header(name).feeding
-    for edit trace in @traces {
-      if trace.header == name and not feeding.has(trace.chemical) { trace.note_stroke() }
+    prove any trace in @traces {
+      trace.header == name
+        and trace.strokes < trace.flush_strokes
+        and not feeding.has(trace.chemical)
     }
+
+    note_flush_stroke(edit @traces, name, feeding)
   }
 
   @pumps[index].issue(command)

@@ -6,7 +6,7 @@ import tasks
 import ./console
 import ./journal { KillReason }
 import ./output { Replies }
-import ./plan { Plan }
+import ./plan { Plan, is_sound }
 import ./protocol
 import ./pump { Pump }
 import ./skid { Skid }
@@ -72,6 +72,7 @@ pub fn shutdown_time(plan: Plan) -> Duration {
 // the task is canceled. It then stops the pumps, and returns the skid as it ended. Each pump's
 // device is a folder in `devices`.
 pub fn run(plan: Plan, devices: Path) -> Skid {
+  proved require is_sound(plan)
   claim result.incompatible == plan.table() and result.pumps.size == plan.pumps.size
   claim every index, pump in result.pumps { identical(pump.plan, plan.pumps[index]) }
 
@@ -398,6 +399,12 @@ fn Supervisor.accept(edit self, index: Size, line: [u8]) -> Bool {
       any journal.flushed(pump, chemical) returned _ {
         is_at(pump, @skid, index) and chemical == was.chemical
       }
+    }
+  }
+
+  claim every journal.flushed(_, chemical) returned _ {
+    any at, was in (old @skid).traces {
+      was.chemical == chemical and was.remains() and not @skid.traces[at].remains()
     }
   }
 

@@ -1,10 +1,10 @@
 // What a chemical leaves in a header that has a flush pump, and how much of it has been flushed.
-import ./plan { Plan, PumpPlan }
+import ./plan { Name, Plan, PumpPlan }
 
 // A trace that has gone is still kept, since its chemical may leave it again.
 pub type Trace {
-  pub readonly header: Text,
-  pub readonly chemical: Text,
+  pub readonly header: Name,
+  pub readonly chemical: Name,
   pub readonly flush_strokes: Size,
   // The acknowledged flush strokes that were commanded since the chemical last counted as feeding.
   pub readonly strokes: Size = 0,
@@ -29,6 +29,13 @@ pub spec fn is_flushed_by(trace: Trace, pump: PumpPlan) -> Bool {
       <= trace.flush_strokes * pump.stroke_ul
 }
 
+// If this is a flush pump, its header has a trace of the chemical, unless that's the pump's own.
+pub spec fn has_trace_for(traces: [Trace], pump: PumpPlan, chemical: Str) -> Bool {
+  if pump.flush_ul is not none and chemical != pump.chemical {
+    any trace in traces { is_flushed_by(trace, pump) and trace.chemical == chemical }
+  }
+}
+
 // An earlier run may have left anything, so a run begins with a trace of every listed chemical.
 pub fn at_start(plan: Plan) -> List<Trace> {
   claim every trace in result {
@@ -38,25 +45,30 @@ pub fn at_start(plan: Plan) -> List<Trace> {
   }
 
   claim every pump in plan.pumps {
-    every chemical in plan.chemicals {
-      if pump.flush_ul is not none and chemical != pump.chemical {
-        any trace in result { is_flushed_by(trace, pump) and trace.chemical == chemical }
-      }
-    }
+    every chemical in plan.chemicals { has_trace_for(result, pump, chemical) }
   }
 
-  chemicals = Set.of(plan.chemicals)
+  chemicals = Set.of(plan.chemicals).keys()
   var traces = List<Trace>()
-  for pump in plan.pumps {
-    flush_ul = pump.flush_ul else continue
-    flush_strokes = flush_ul.ceil_div(pump.stroke_ul)
-    for chemical in chemicals {
-      if chemical == pump.chemical { continue }
-      traces.push(Trace { header: pump.header, chemical, flush_strokes })
+  for at, pump in plan.pumps {
+    invariant every done in plan.pumps[..at] {
+      every chemical in plan.chemicals { has_trace_for(traces, done, chemical) }
     }
+
+    traces.append(on_header_of(pump, chemicals))
   }
 
   traces
+}
+
+fn on_header_of(pump: PumpPlan, chemicals: [Name]) -> List<Trace> {
+  claim every chemical in chemicals { has_trace_for(result, pump, chemical) }
+
+  flush_ul = pump.flush_ul else return []
+  flush_strokes = flush_ul.ceil_div(pump.stroke_ul)
+  chemicals
+    .filter(chemical => chemical != pump.chemical)
+    .map(chemical => Trace { header: pump.header, chemical, flush_strokes })
 }
 
 pub fn Trace.remains(self) -> Bool {
