@@ -26,8 +26,8 @@ None.
 - A flush stroke that's acknowledged during a shutdown still counts, and may finish a typed flush.
 - A chemical that's listed twice has one trace. A `flush_ul` of 0 or `null` is refused.
 - Each run counts from zero, so running again after a crash doses the whole of each target again, unless the operator lowers it first.
-- An idle pump's hung driver pauses the feeds that clash with that pump, until a fresh driver has confirmed the stop. One that never comes back holds them up for good.
-- If a pump's chemical or header changes between runs, the new plan is believed. So a pump that was left on holds up only the feeds that clash with it under that plan.
+- An idle pump's hung driver pauses the feeds that clash with that pump, until a fresh driver has confirmed the stop, and then for a flush if the header has a flush pump. One that never comes back holds them up for good.
+- If a pump's chemical or header changes between runs, the new plan is believed. So a pump that was left on holds up only the feeds that clash with it under that plan, and leaves only that plan's trace.
 - At the start of a run every pump counts as feeding, since an earlier run may have left it on.
 - A run is refused while a pump that isn't in its plan is on, can't be read or still has a driver, since its chemical and header are unknown. Deleting its folder says that the pump is gone.
 - A feed keeps its header until it reaches its target or is stopped. If two that clash could both start, the earlier one in the plan does.

@@ -1,6 +1,6 @@
 # Dosing Skid Supervisor
 
-Runs one driver process for each metering pump, doses to the operator's targets, and kills and restarts a driver that hangs. It never lets two incompatible chemicals feed one header at once, even while a driver restarts. The pumps are simulated, by src/device.stet.
+Runs one driver process for each metering pump, doses to the operator's targets, and kills and restarts a driver that hangs. It never lets two incompatible chemicals feed one header at once, even while a driver restarts, and a header with a flush pump is flushed between them. The pumps are simulated, by src/device.stet.
 
 ## Running it
     stet build
@@ -25,17 +25,18 @@ Without `< /dev/null` it keeps running, and you can type:
 | Line | What it does |
 |-|-|
 | `target acid 8000` | Sets that pump's total for this run, in microlitres. A target that's already reached, such as 0, stops its feed |
+| `flush inlet` | Has that header left clean, once its doses are done. It needs a [flush pump](#flushing) |
 | `status` | Prints the table above |
 | `quit` | Stops every pump and exits, as Ctrl-C, SIGTERM and SIGHUP do |
 
 A line may have 1024 bytes, not counting its newline. A longer one gets one error, and no part of it is obeyed.
 
-At the end of its input (Ctrl-D), it finishes the targets and exits.
+At the end of its input (Ctrl-D), it finishes the targets and any typed flush, and exits.
 
 | Exit code | Meaning |
 |-|-|
-| 0 | The targets were reached, every pump is confirmed stopped, and the log is whole |
-| 1 | Every pump is confirmed stopped, but some are short of their targets |
+| 0 | The targets were reached, every typed flush was finished, every pump is confirmed stopped, and the log is whole |
+| 1 | Every pump is confirmed stopped, but some are short of their targets, or a typed flush is unfinished |
 | 2 | It couldn't start: the plan is wrong, another supervisor has this folder, or a pump that's no longer in the plan may still be on |
 | 3 | **A pump wasn't confirmed stopped, and may still be on** |
 | 101 | It would have been 0, but the output or a line of the log couldn't be written. Or the supervisor had a bug: it then prints no table, and no stop is confirmed |
@@ -46,32 +47,52 @@ FOLDER/skid.json lists the `headers`, the `chemicals`, the `incompatible` pairs 
 
 Each simulated pump keeps its switch and its stroke counter in FOLDER/pumps/NAME/state. A pump that's there and not in the plan has to be off before a run can start, and `tmp/main driver FOLDER/pumps/NAME < /dev/null` switches it off. src/protocol.stet describes the lines that a driver speaks.
 
+## Flushing
+Without a flush, a feed starts as soon as its rival's stop is confirmed, while the pipe still holds the rival. **The demo has no flush pump.** To give its inlet one, list `water` in `chemicals`, and add this pump:
+
+    {"name": "water", "chemical": "water", "header": "inlet", "stroke_ul": 1000, "stroke_ms": 100, "flush_ul": 2500}
+
+A pump with `flush_ul` is its header's flush pump, and the others are dosing pumps. A flush is the fewest whole strokes that give at least that much, here three. A header can have one flush pump, which has no target, and whose chemical is in no incompatible pair.
+
+On such a header, a chemical leaves a trace whenever one of its pumps there counts as feeding, even an idle one that has lost its driver. A run begins with a trace of every listed chemical but the flush pump's own. A trace goes once a flush's strokes have been commanded and acknowledged since its chemical last counted as feeding, and the log then has `flushed`, with the `chemical`. The strokes add up across pauses and restarts, and count toward all such traces at once.
+
+No pump starts or strokes while a trace clashes with it. One that's held back by nothing else is `waiting for a flush`, and the flush pump runs for just as long as there is one. Other feeds go on meanwhile.
+
+After `flush HEADER`, the header's targets are dosed first, even if they're raised later. It's then flushed until no trace is left, which ends the request.
+
+In the table, a flush pump has its strokes and volume for the whole run, and `-` for a target. Once it's confirmed stopped it's `standing by`, or `stopped short` if the run was stopped with its typed flush unfinished. `standing by` during a run doesn't say that the header is clean, since the request may still be waiting for the doses.
+
 ## What's proved
-Of the supervisor's record of the pumps and its choice of commands (src/interlock.stet, src/pump.stet and src/skid.stet):
+Of the supervisor's record of the pumps and its choice of commands (src/interlock.stet, src/pump.stet, src/trace.stet and src/skid.stet):
 - Two incompatible chemicals are never both enabled on one header. A pump is enabled from its start command until its stop is acknowledged.
 - A feed request is granted if, and only if, every chemical that's feeding the header is compatible.
 - A pump whose driver is lost counts as feeding until a fresh driver has been attached, told to stop it, and has acknowledged that. No pump that clashes with it is told to start or stroke meanwhile, and one that's feeding gets a stop as its next command.
 - An acknowledgement is believed if, and only if, it names the command that's owed and its counter hasn't gone back. A stroke's counter has to have moved.
 - A pump's dose is its acknowledged strokes times its stroke volume, and only an acknowledgement changes it.
-- A stroke is commanded only if it fits within the target, on top of the acknowledged ones. The target is the plan's until it's set anew.
+- A dosing pump's stroke is commanded only if it fits within the target, on top of the acknowledged ones. The target is the plan's until it's set anew.
+- A header with a flush pump begins with a trace of every listed chemical but that pump's own. A trace starts over whenever its chemical counts as feeding there, and at no other time.
+- A trace goes after the fewest whole strokes that give `flush_ul`. A stroke counts toward it once, and only if it was commanded since its chemical last counted as feeding, and the flush pump's next acknowledgement shows it.
+- No pump is told to start or stroke while a trace clashes with it.
+- A flush pump is told to start or stroke only while a feed is held back by traces alone, or a typed flush is due on a header whose doses are done. Otherwise it's told to stop. Each of its strokes is for a trace that's still there.
+- A typed flush ends just when its header has no trace left, and its dosing pumps have reached their targets and are confirmed stopped.
 - Once the skid is halted it stays so, and no pump is told to start or stroke.
 
 Of the steps of the loop (src/supervisor.stet, src/watchdog.stet and src/stopwatch.stet):
-- A driver is sent exactly the commands that were chosen for its pump. The record is given only acknowledgements that were read from a driver's line, and targets that were read from a typed one.
+- A driver is sent exactly the commands that were chosen for its pump. The record is given only acknowledgements that were read from a driver's line, and targets and flush requests that were read from a typed one.
 - A pump's driver counts as lost from the moment that it's killed for a fault, or its exit is noted. Only a newly started process counts as a fresh one.
 - A driver counts as hung if, and only if, four intervals have passed since its last noted heartbeat, or since a noted command that it still owes. Each round kills those that it finds hung, before it sends any command.
 - Every command that a round sends is noted, whichever pump it's for, and is timed from after the last of them was logged.
 - The stopwatch that times those intervals counts a short step in full, and a hold-up of any length as at most one step. That a step is one heartbeat, and leaves time to catch up with the drivers, is only tested.
 - After an acknowledgement that reports a stroke, that pump's next isn't commanded for `stroke_ms`. Nothing shortens that wait, not even a restart.
-- Each command, believed acknowledgement, refused line, kill for a fault and start of a driver is handed to the log.
+- Each command, believed acknowledgement, refused line, kill for a fault and start of a driver is handed to the log. So is each trace that goes, and none that stays.
 
 Of the command (src/main.stet, src/plan.stet and src/console.stet):
-- Once its JSON has been read, a plan is accepted if, and only if, it lists every header and chemical that it uses, repeats no pump, and has no chemical that's incompatible with itself. A run keeps that plan's pumps and table to its end.
+- Once its JSON has been read, a plan is accepted if, and only if, it lists every header and chemical that it uses, repeats no pump, has no chemical that's incompatible with itself, and has only such flush pumps as are allowed above. A run keeps that plan's pumps and table to its end.
 - A run's exit code is 0, 1 or 3 as the table above says, and always 3 if a pump is still enabled. Lost output or a lost line of the log turns a 0 into 101, and changes no other code.
 - A run exits with 0 only if the runtime's count of lost lines was still 0 after the log's last entry. That it counts every loss is only tested.
 - A run starts only after a search has found no unplanned pump that may be on. The search asks of every unplanned pump that's listed whether it's off. Listing and reading the pumps is only tested.
 - A typed line is refused as too long if, and only if, it passes 1024 bytes, and then just once. No more than that is kept of it, and only a whole line within the limit is obeyed.
-- The word for a pump's state says that it's feeding, or counts as feeding, unless its stop is confirmed.
+- The word for a pump's state says that it's feeding, or counts as feeding, unless its stop is confirmed. A run that's stopped doesn't call a flush pump `standing by` if its typed flush is unfinished.
 
 The proofs stop in three places. They take a driver's word for what its pump did. They cover the calls that return, so they don't show that the loop gets anywhere, or never panics. And the program checks at run time, by a panic, that a pump's position is in range and that it has only one driver.
 
@@ -81,8 +102,9 @@ The rest is:
 - the plan's JSON, the protocol's lines, the drivers and the simulated pumps
 - what the log's entries say, and that it has the kills at shutdown and the lines after one that's too long
 - the warning of a lost log, and that the doses are the same without the log
-- the rest of the printed table, including its doses, and that replies are all written without holding up the loop
+- the replies to typed lines, and that a typed flush is passed on to the record
+- the rest of the printed table, including its doses and `waiting for a flush`, and that replies are all written without holding up the loop
 
-src/faults.tests runs the whole program with hung and killed drivers, changing targets, crashes and failing disks. With fake pumps, it checks at every simulated step that the header isn't mixed, and afterward that each start followed the other feed's stop acknowledgement. Three of its tests check that the reported doses are what the pumps really gave, and another tries what an earlier run may have left. Two of its simulations try most of their single faults, and not all. src/held_up.tests stalls the log at each line of a run, and leaves the output unread. src/lost_log.tests loses each line of the log in turn. The scripts in test/ use real processes and signals, a log and an output that nobody reads, a log that's cut short at each of its lines, a typed line of 300 MB, and a skid of 100 pumps.
+src/faults.tests runs the whole program with hung and killed drivers, changing targets, crashes and failing disks. With fake pumps, it checks at every simulated step that the header isn't mixed, and afterward that each start followed the other feed's stop acknowledgement. Three of its tests check that the reported doses are what the pumps really gave, and another tries what an earlier run may have left. Three more watch what's left in the pipe, through lost calls, hung drivers and crashes, and from one run to the next. Four of its simulations try most of their single faults, and not all. src/flush_model.tests compares each command, trace and typed flush with a model's. src/held_up.tests stalls the log at each line of a run, and leaves the output unread. src/lost_log.tests loses each line of the log in turn. The scripts in test/ use real processes and signals, a log and an output that nobody reads, a log that's cut short at each of its lines, a typed line of 300 MB, and skids of 100 pumps, with and without flush pumps.
 
 NOTES.md has the finer rules.
