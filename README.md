@@ -56,7 +56,7 @@ A pump with `flush_ul` is its header's flush pump, and the others are dosing pum
 
 On such a header, a chemical leaves a trace whenever one of its pumps there counts as feeding, even an idle one that has lost its driver. A run begins with a trace of every listed chemical but the flush pump's own. A trace goes once a flush's strokes have been commanded and acknowledged since its chemical last counted as feeding, and the log then has `flushed`, with the `chemical`. The strokes add up across pauses and restarts, and count toward all such traces at once.
 
-No pump starts or strokes while a trace clashes with it. One that's held back by nothing else is `waiting for a flush`, and the flush pump runs for just as long as there is one. Other feeds go on meanwhile.
+No pump starts or strokes while a trace clashes with it. One that's held back by nothing else is `waiting for a flush`, and the flush pump runs only while there is one, or for a typed flush. Other feeds go on meanwhile.
 
 After `flush HEADER`, the header's targets are dosed first, even if they're raised later. It's then flushed until no trace is left, which ends the request.
 
@@ -105,6 +105,6 @@ The rest is:
 - the replies to typed lines, and that a typed flush is passed on to the record
 - the rest of the printed table, including its doses and `waiting for a flush`, and that replies are all written without holding up the loop
 
-src/faults.tests runs the whole program with hung and killed drivers, changing targets, crashes and failing disks. With fake pumps, it checks at every simulated step that the header isn't mixed, and afterward that each start followed the other feed's stop acknowledgement. Three of its tests check that the reported doses are what the pumps really gave, and another tries what an earlier run may have left. Three more watch what's left in the pipe, through lost calls, hung drivers and crashes, and from one run to the next. Four of its simulations try most of their single faults, and not all. src/flush_model.tests compares each command, trace and typed flush with a model's. src/held_up.tests stalls the log at each line of a run, and leaves the output unread. src/lost_log.tests loses each line of the log in turn. The scripts in test/ use real processes and signals, a log and an output that nobody reads, a log that's cut short at each of its lines, a typed line of 300 MB, and skids of 100 pumps, with and without flush pumps.
+src/faults.tests runs the whole program with hung and killed drivers, changing targets, crashes and failing disks. With fake pumps, it checks at every simulated step that the header isn't mixed, and afterward that each start followed the other feed's stop acknowledgement. Three of its tests check that the reported doses are what the pumps really gave, and another tries what an earlier run may have left. Three more watch what's left in the pipe, through lost calls, hung drivers and crashes, and from one run to the next. Two of its simulations try most of their single faults, and the two with a flush pump try about a quarter of theirs. src/flush_model.tests compares each command, trace and typed flush with a model's. src/held_up.tests stalls the log at each line of a run, and leaves the output unread. src/lost_log.tests loses each line of the log in turn. The scripts in test/ use real processes and signals, a log and an output that nobody reads, a log that's cut short at each of its lines, a typed line of 300 MB, and skids of 100 pumps, with and without flush pumps.
 
 NOTES.md has the finer rules.
