@@ -1,7 +1,7 @@
 # Notes
 
 ## Open questions
-None.
+- Should there be a way to park a pump whose stop can't be confirmed? Parking is meant to end a pump's driver for good, and to have it hold up nothing, but that would break rules 1, 2, 6 and 11 while the pump may still be on. So until its stop is confirmed, a parked pump counts as feeding like any other, and a driver that it loses is restarted, only to stop it. One whose driver never comes back still holds up its rivals, its header's typed flush and the end of the run.
 
 ## Rules that must always hold
 1. Two incompatible chemicals are never both enabled on one header.
@@ -9,13 +9,15 @@ None.
 3. A feed is granted only if every chemical already enabled on its header is compatible with it.
 4. A pump's reported dose is its acknowledged strokes times its stroke volume, in whole microlitres.
 5. A dosing pump is never told to dose past its target, even across restarts of its driver.
-6. A driver that misses its heartbeats is killed and restarted.
+6. A driver that misses its heartbeats is killed and restarted. A parked pump has no driver once its stop is confirmed.
 7. Every command, acknowledgement, kill and restart is written to the log, with its pump. A run that exits with 0 has lost none of them.
 8. Within a run, a pump's strokes are at least `stroke_ms` apart, even if its driver is late or is restarted.
 9. A lost log alone changes no dose, and never hides that a pump may still be on.
 10. No part of a typed line that's too long is obeyed.
 11. On a header with a flush pump, a whole flush comes between a chemical's last counting as feeding and any start or stroke of one that clashes with it, whatever drivers hang, and from one run to the next.
 12. A flush pump strokes only while a waiting feed or a typed flush needs it.
+13. Once `park` has been answered with `ok`, that pump is never told to start or stroke again in that run.
+14. Parking a pump changes no other pump's target, and takes no stroke off any pump's total.
 
 ## Other rules
 - A file with a switch and a stroke counter stands for each pump. It stays switched on if its driver dies, and a fresh driver can read its counter. A real pump needs such a counter too, or a stroke that's cut off by a restart could be repeated.
@@ -24,6 +26,9 @@ None.
 - Each stroke command counts toward a flush at most once, and only if the next acknowledgement shows that the counter moved. That may be a fresh driver's stop. Any other move of the counter is in the table, but flushes nothing.
 - A typed flush pauses while any dosing pump on its header counts as feeding, even one of the flush pump's own chemical. On a header that's already clean and has nothing left to dose, it ends at once, with no stroke.
 - A flush stroke that's acknowledged during a shutdown still counts, and may finish a typed flush.
+- `park` is answered at once. The driver is killed, `parked` is logged and the row says `parked` only when the pump's stop is confirmed, which may be during a shutdown. The log has that kill, and no `exit` after it.
+- A start or a stroke that was sent before `park` may still be carried out, and such a stroke counts.
+- A parked pump's trace stays until it's flushed for another feed or a typed flush. Parking ends a typed flush that was waiting only for that pump's target.
 - A chemical that's listed twice has one trace. A `flush_ul` of 0 or `null` is refused.
 - Each run counts from zero, so running again after a crash doses the whole of each target again, unless the operator lowers it first.
 - An idle pump's hung driver pauses the feeds that clash with that pump, until a fresh driver has confirmed the stop, and then for a flush if the header has a flush pump. One that never comes back holds them up for good.
@@ -38,12 +43,12 @@ None.
 - The warning of a lost log is a reply like any other, so it follows those that are still unread. If the log recovers, its next line says how many were lost.
 - The message of a run that can't start isn't a line of the log. If it's lost there's no warning, and the exit code is still 2.
 - A hold-up of the supervisor's own, by its log or by Ctrl-Z, counts as at most one heartbeat against a driver or a shutdown. It doesn't wait for less than 5 ms at a time, so with a shorter heartbeat than that, both get longer than their usual time.
-- A driver is restarted half a second after it exits, however often it fails. A run whose input has ended keeps waiting for it.
+- A driver is restarted half a second after it exits, however often it fails, unless its pump is parked and confirmed stopped. A run whose input has ended keeps waiting for it.
 - A shutdown waits up to twelve heartbeats and a second for every pump to be confirmed stopped, and still replaces hung drivers meanwhile. A second Ctrl-C ends it at once.
 - Replies that nobody reads are kept, and don't hold up the skid. Past a mebibyte of them, typed lines wait too, even `quit`. At its end a run waits for them and its table to be read, but for only two seconds after a signal.
 - A reply to the operator that finds the output closed stops the skid, as `quit` does. One that a full disk refuses is lost, and the dosing goes on.
 - A driver that loses its supervisor switches its pump off and exits. A pump has only one driver at a time.
 - A header or a chemical that isn't listed in the plan is refused, and so are an unknown field, a repeated pump and a chemical that's incompatible with itself. Names have only lower-case letters, digits, _ and -, and a pump's has at most 255 of them. A time has to be at least 1 ms.
 - A typed line that's too long is refused at its 1025th byte, without waiting for its newline. Only LF is a newline, so a CR before it counts toward the limit.
-- The plan, with its table, is read once. Only targets can change during a run.
+- The plan, with its table, is read once. During a run, targets can change and pumps can be parked, but nothing else.
 - `stroke_ms` is a limit, and not a rate. It counts from the acknowledgement that reports a stroke. So strokes are apart by that and the time that the driver takes, and lost time isn't made up. A run's first stroke doesn't wait for an earlier run's last.
