@@ -1,5 +1,5 @@
-// Compares the skid with a slow model of the rules for flushing, which works from the run's
-// history.
+// Compares the skid with a slow model of the rules for flushing and parking, which works from the
+// run's history.
 import ./plan
 import ./protocol { Ack, Command }
 import ./skid { Skid }
@@ -51,10 +51,15 @@ type Model {
   // Each acknowledged stroke, and when it was commanded.
   strokes: List<(Place, Int)> = [],
   requests: Set<Text> = Set(),
+  parked: List<Place> = [],
 }
 
 fn Model.is_stopped(self, place: Place) -> Bool { @skid.pumps[Int(place)].phase is :stopped }
 fn Model.is_short(self, place: Place) -> Bool { @skid.pumps[Int(place)].needs_stroke() }
+fn Model.has_work(self, place: Place) -> Bool { @is_short(place) and not @parked.has(place) }
+
+// Its driver has been ended, so there's none to lose.
+fn Model.is_released(self, place: Place) -> Bool { @parked.has(place) and @is_stopped(place) }
 
 fn dosing_pumps(header: Str) -> List<Place> {
   Place.all.filter(place => place.header == header and place.flush_strokes == 0)
@@ -84,16 +89,16 @@ fn Model.is_tainted(self, place: Place) -> Bool {
 }
 
 fn Model.is_waiting(self, place: Place) -> Bool {
-  @is_short(place) and @is_stopped(place) and not @has_rival(place) and @is_tainted(place)
+  @has_work(place) and @is_stopped(place) and not @has_rival(place) and @is_tainted(place)
 }
 
 fn Model.is_dosed(self, header: Str) -> Bool {
-  dosing_pumps(header).all(place => @is_stopped(place) and not @is_short(place))
+  dosing_pumps(header).all(place => @is_stopped(place) and not @has_work(place))
 }
 
 fn Model.may_run(self, place: Place) -> Bool {
   if place.flush_strokes == 0 {
-    return @is_short(place) and not @has_rival(place) and not @is_tainted(place)
+    return @has_work(place) and not @has_rival(place) and not @is_tainted(place)
   }
 
   (@requests.has(place.header) and @is_dosed(place.header))
@@ -160,6 +165,7 @@ type Step =
   | lose(Place, after_stroke: Bool)
   | ask(Place, more: Strokes)
   | flush(Place)
+  | park(Place)
 
 type Steps = List<(Step, Rounds)> where it.size <= 16
 
@@ -169,7 +175,7 @@ test "the skid flushes just as the model does, and always finishes" (steps: Step
   for (step, rounds) in steps {
     match step {
       :run(count, slow) => model.run(count, slow)
-      :lose(place, after_stroke) => {
+      :lose(place, after_stroke) => if not model.is_released(place) {
         if after_stroke and model.skid.pumps[Int(place)].phase is :stroking {
           model.counters[Int(place)] += 1
         }
@@ -183,6 +189,10 @@ test "the skid flushes just as the model does, and always finishes" (steps: Step
         model.skid.request_flush(Int(flush_pump(place.header)))
         model.requests.add(place.header)
       }
+      :park(place) => if place.flush_strokes == 0 {
+        model.skid.park(Int(place))
+        model.parked.push(place)
+      }
     }
 
     model.tick()
@@ -190,5 +200,6 @@ test "the skid flushes just as the model does, and always finishes" (steps: Step
   }
 
   model.run(100, none)
-  expect model.skid.has_reached_targets() and model.skid.is_all_stopped()
+  expect not model.skid.has_work_left() and model.skid.is_all_stopped()
+  expect model.skid.has_reached_targets() == not model.parked.any(place => model.is_short(place))
 }

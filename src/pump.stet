@@ -23,10 +23,13 @@ pub type Pump {
   pub readonly counter: Size? = none,
   // The strokes that have been acknowledged in this run.
   pub readonly strokes: Size = 0,
+  // The operator has taken it out of the run. It still counts as feeding until it's stopped.
+  pub readonly is_parked: Bool = false,
 }
   claim if @phase is :stopped { not @is_enabled }
   claim if @phase is :starting | :feeding | :stroking { @is_enabled }
   claim @strokes <= (@counter else 0)
+  claim if @is_parked { @plan.flush_ul is none }
   claim if @counter is none { @phase is :unattended | :unchecked | :stopping }
 
   // Only an acknowledgement clears a pump, or changes its dose.
@@ -45,11 +48,12 @@ pub type Pump {
 
   claim every method { identical(@plan, old @plan) }
   claim every method except [set_target] { @target_ul == old @target_ul }
+  claim every method except [park] { @is_parked == old @is_parked }
 
 // An earlier run may have left the pump on, so it begins as one whose driver is lost.
 pub fn Pump.new(plan: PumpPlan) -> Pump {
   claim result.counts_as_feeding() and not result.is_enabled and result.strokes == 0
-  claim result.target_ul == plan.target_ul and result.counter is none
+  claim result.target_ul == plan.target_ul and result.counter is none and not result.is_parked
 
   Pump { plan, target_ul: plan.target_ul }
 }
@@ -73,6 +77,22 @@ pub fn Pump.needs_stroke(self) -> Bool {
   @dosed_ul() + i128(@plan.stroke_ul) <= i128(@target_ul)
 }
 
+pub fn Pump.wants_to_feed(self) -> Bool { not @is_parked and @needs_stroke() }
+
+// A parked pump needs its driver only until its stop is confirmed.
+pub fn Pump.is_released(self) -> Bool {
+  claim result == (@is_parked and @phase == :stopped)
+
+  @is_parked and not @counts_as_feeding()
+}
+
+pub fn Pump.park(edit self) {
+  require not @plan.is_flush_pump()
+  claim identical(self, Pump { ..old self, is_parked: true })
+
+  @is_parked = true
+}
+
 pub fn Pump.set_target(edit self, target_ul: Size) {
   claim @target_ul == target_ul and @phase == old @phase
 
@@ -80,6 +100,7 @@ pub fn Pump.set_target(edit self, target_ul: Size) {
 }
 
 pub fn Pump.lose_driver(edit self) {
+  require not @is_released()
   claim @phase == :unattended and @counts_as_feeding()
 
   @phase = :unattended

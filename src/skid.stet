@@ -40,6 +40,18 @@ pub type Skid {
 
   claim every method except [halt] { @is_halted == old @is_halted }
 
+  // Only the operator parks a pump, and once it's also confirmed stopped, nothing changes that.
+  claim every method except [park] {
+    every index, was in old @pumps { @pumps[index].is_parked == was.is_parked }
+  }
+
+  claim every method {
+    every index, was in old @pumps {
+      (if was.is_parked { @pumps[index].is_parked })
+        and if was.is_parked and was.phase == :stopped { @pumps[index].phase == :stopped }
+    }
+  }
+
   // Only an acknowledgement clears a pump, or changes its dose.
   claim every method except [acknowledge] {
     every index, was in old @pumps {
@@ -77,7 +89,7 @@ pub type Skid {
     identical(@traces, old @traces)
   }
 
-  claim every method except [request_flush, acknowledge, set_target, end_flush_if_clean] {
+  claim every method except [request_flush, acknowledge, set_target, park, end_flush_if_clean] {
     identical(@flush_requests, old @flush_requests)
   }
 
@@ -114,18 +126,20 @@ spec fn is_flushed_for(skid: Skid, index: Int) -> Bool {
 
 spec fn has_room(pump: Pump) -> Bool { (pump.strokes + 1) * pump.plan.stroke_ul <= pump.target_ul }
 
+spec fn has_work(pump: Pump) -> Bool { has_room(pump) and not pump.is_parked }
+
 spec fn is_held_by_traces_alone(skid: Skid, index: Int) -> Bool {
   skid.pumps[index].phase == :stopped
-    and has_room(skid.pumps[index])
+    and has_work(skid.pumps[index])
     and is_clear(skid, index)
     and not is_flushed_for(skid, index)
 }
 
-// All of this header's dosing pumps have reached their targets and are confirmed stopped.
+// All of this header's dosing pumps are confirmed stopped, and are at their targets or parked.
 spec fn is_dosed(skid: Skid, header: Str) -> Bool {
   every pump in skid.pumps {
     if pump.plan.header == header and pump.plan.flush_ul is none {
-      pump.phase == :stopped and not has_room(pump)
+      pump.phase == :stopped and not has_work(pump)
     }
   }
 }
@@ -149,7 +163,7 @@ spec fn ends_finished_flush(was: Skid, skid: Skid, index: Int) -> Bool {
 // A dosing pump is needed by its target, and a flush pump by a typed flush or a feed that waits.
 spec fn is_needed(skid: Skid, index: Int) -> Bool {
   pump = skid.pumps[index]
-  if pump.plan.flush_ul is none { return has_room(pump) }
+  if pump.plan.flush_ul is none { return has_work(pump) }
   header = pump.plan.header
   (skid.flush_requests.has(header) and is_dosed(skid, header) and not is_traceless(skid, header))
     or any other in 0..skid.pumps.size {
@@ -165,7 +179,7 @@ spec fn keeps_other_pumps(was: Skid, skid: Skid, index: Int) -> Bool {
 
 pub fn Skid.new(plan: Plan) -> Skid {
   proved require is_sound(plan)
-  claim every pump in result.pumps { pump.phase == :unattended }
+  claim every pump in result.pumps { pump.phase == :unattended and not pump.is_parked }
   claim result.pumps.size == plan.pumps.size
   claim every index, pump in result.pumps { identical(pump.plan, plan.pumps[index]) }
   claim every pump in result.pumps {
@@ -237,13 +251,13 @@ fn Skid.has_clashing_trace(self, index: Size) -> Bool {
   })
 }
 
-// Whether this pump needs a stroke, and is held back by traces alone.
+// Whether this pump wants to feed, and is held back by traces alone.
 pub fn Skid.waits_for_flush(self, index: Size) -> Bool {
   require index < @pumps.size
   claim result == is_held_by_traces_alone(self, index)
 
   not @pumps[index].counts_as_feeding()
-    and @pumps[index].needs_stroke()
+    and @pumps[index].wants_to_feed()
     and @request_feed(index) is :granted
     and @has_clashing_trace(index)
 }
@@ -254,7 +268,7 @@ fn Skid.has_finished_dosing(self, header: Str) -> Bool {
   @pumps.all(pump => {
     pump.plan.header != header
       or pump.plan.is_flush_pump()
-      or not (pump.counts_as_feeding() or pump.needs_stroke())
+      or not (pump.counts_as_feeding() or pump.wants_to_feed())
   })
 }
 
@@ -289,7 +303,7 @@ fn Skid.should_feed(self, index: Size) -> Bool {
     and (if pump.plan.is_flush_pump() {
       @needs_flush(pump.plan.header)
     } else {
-      pump.needs_stroke()
+      pump.wants_to_feed()
     })
     and @request_feed(index) is :granted
     and not @has_clashing_trace(index)
@@ -344,6 +358,9 @@ pub fn Skid.next_command(edit self, index: Size, is_stroke_due: Bool) -> Command
       identical(@traces[at], trace)
     }
   }
+
+  // The harm: a pump moves while somebody is working on it.
+  claim if was.is_parked { result != :start and result != :stroke }
 
   // The harm: water is poured in that can flush nothing.
   claim if result == :stroke and was.plan.flush_ul is not none {
@@ -444,7 +461,7 @@ pub fn Skid.acknowledge(edit self, index: Size, ack: Ack) -> Bool {
 }
 
 pub fn Skid.lose_driver(edit self, index: Size) {
-  require index < @pumps.size
+  require index < @pumps.size and not @pumps[index].is_released()
   claim @pumps[index].phase == :unattended and keeps_other_pumps(old self, self, index)
   claim every at, trace in old @traces {
     if leaves(@pumps[index], trace) { is_fresh(@traces[at]) } else { identical(@traces[at], trace) }
@@ -468,6 +485,17 @@ pub fn Skid.set_target(edit self, index: Size, target_ul: Size) {
   claim ends_finished_flush(old self, self, index)
 
   @pumps[index].set_target(target_ul)
+  @end_flush_if_clean(index)
+}
+
+// Takes this dosing pump out of the run.
+pub fn Skid.park(edit self, index: Size) {
+  require index < @pumps.size and not @pumps[index].plan.is_flush_pump()
+  claim @pumps[index].is_parked and @pumps[index].phase == (old @pumps)[index].phase
+  claim keeps_other_pumps(old self, self, index)
+  claim ends_finished_flush(old self, self, index)
+
+  @pumps[index].park()
   @end_flush_if_clean(index)
 }
 
@@ -506,6 +534,13 @@ pub fn Skid.is_all_stopped(self) -> Bool {
   claim result == every pump in @pumps { pump.phase == :stopped }
 
   @pumps.all(pump => not pump.counts_as_feeding())
+}
+
+// Whether a typed flush is unfinished, or a pump that isn't parked has room for a stroke.
+pub fn Skid.has_work_left(self) -> Bool {
+  claim result == (not @flush_requests.is_empty() or any pump in @pumps { has_work(pump) })
+
+  not @flush_requests.is_empty() or @pumps.any(pump => pump.wants_to_feed())
 }
 
 // Whether every pump is within one stroke of its target, or past it, and no typed flush is

@@ -230,3 +230,55 @@ test "a typed flush pauses for a lost driver, and a stroke that's answered in a 
   expect skid.acknowledge(water, Ack { command: :stroke, counter: 4 })
   expect skid.has_reached_targets()
 }
+
+test "a parked feed is stopped, keeps the stroke that was under way, and then frees its header" {
+  var skid = stopped_skid()
+  skid.exchange(acid, :start)
+  expect skid.next_command(acid, true) == :stroke
+  skid.park(acid)
+  expect skid.acknowledge(acid, Ack { command: :stroke, counter: 1 })
+  expect skid.request_feed(hypo) == :refused("acid") and not skid.pumps[acid].is_released()
+  skid.exchange(acid, :stop)
+  expect skid.pumps[acid].is_released() and skid.next_command(acid, true) is none
+  expect skid.pumps[acid].strokes == 1 and skid.pumps[acid].target_ul == 5000
+  skid.exchange(hypo, :start)
+}
+
+test "a parked pump without a driver counts as feeding until a fresh one confirms the stop" {
+  var skid = stopped_skid()
+  skid.exchange(acid, :start)
+  skid.lose_driver(acid)
+  skid.park(acid)
+  expect skid.request_feed(hypo) == :refused("acid") and not skid.pumps[acid].is_released()
+  skid.confirm_stop(acid)
+  expect skid.request_feed(hypo) == :granted and skid.pumps[acid].is_released()
+}
+
+test "a parked pump leaves no work, but is short if a whole stroke would have fitted" {
+  (target_ul, is_reached) = each((249, true), (250, false))
+  var skid = stopped_skid()
+  for index in [hypo, alum, trim] { skid.set_target(index, 0) }
+  skid.set_target(acid, target_ul)
+  expect skid.has_work_left() == not is_reached
+  skid.park(acid)
+  expect not skid.has_work_left() and skid.has_reached_targets() == is_reached
+}
+
+test "a flush stops once the feeds that waited for it are parked" {
+  var skid = flushing_skid()
+  skid.park(acid)
+  skid.exchange(water, :stroke)
+  skid.park(hypo)
+  skid.exchange(water, :stop)
+  expect skid.next_command(water, true) is none
+}
+
+test "parking ends a typed flush that was waiting only for those pumps' targets" {
+  var skid = flushing_skid()
+  skid.request_flush(water)
+  skid.finish_flush(3)
+  skid.park(acid)
+  expect skid.flush_requests.has("inlet")
+  skid.park(hypo)
+  expect skid.flush_requests.is_empty()
+}
