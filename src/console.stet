@@ -2,14 +2,21 @@
 import unicode
 import ./skid { Skid }
 
-pub type Request = target(pump: Size, microlitres: Size) | flush(pump: Size) | status | quit
+pub type Request =
+  | target(pump: Size, microlitres: Size)
+  | flush(pump: Size)
+  | park(pump: Size)
+  | status
+  | quit
 
 pub table Mistake | message: Str {
-  unknown_request | "the commands are: target PUMP MICROLITRES, flush HEADER, status, quit"
+  unknown_request | "the commands are: target PUMP MICROLITRES, flush HEADER, park PUMP, status, quit"
   unknown_pump    | "there's no such pump"
   unknown_header  | "there's no such header"
   no_flush_pump   | "that header has no flush pump"
   takes_no_target | "a flush pump has no target"
+  never_parked    | "a flush pump can't be parked"
+  parked_pump     | "that pump is parked"
   bad_volume      | "a target is a whole number of microlitres"
   long_line       | "a line can't be over 1024 bytes"
 }
@@ -69,6 +76,7 @@ pub fn parse(line: [u8], skid: Skid) -> Request? {
     line.words().list() is ["target", name, digits]
       and skid.pumps[index].plan.name.bytes == name
       and skid.pumps[index].plan.flush_ul is none
+      and not skid.pumps[index].is_parked
       and digits.parse_digits(10) is some(number)
       and number == microlitres
   }
@@ -78,6 +86,13 @@ pub fn parse(line: [u8], skid: Skid) -> Request? {
       and line.words().list() is ["flush", name]
       and skid.pumps[index].plan.header.bytes == name
       and skid.pumps[index].plan.flush_ul is not none
+  }
+
+  claim if succeeds and result is some(:park(index)) {
+    index < skid.pumps.size
+      and line.words().list() is ["park", name]
+      and skid.pumps[index].plan.name.bytes == name
+      and skid.pumps[index].plan.flush_ul is none
   }
 
   pumps = skid.pumps
@@ -90,14 +105,24 @@ pub fn parse(line: [u8], skid: Skid) -> Request? {
       index = pumps.find_where(pump => pump.plan.is_flush_pump() and pump.plan.header.bytes == name)
       :flush(index else fail Mistake.no_flush_pump)
     }
+    ["park", name] => {
+      index = find_pump(skid, name)
+      if pumps[index].plan.is_flush_pump() { fail Mistake.never_parked }
+      :park(index)
+    }
     ["target", name, digits] => {
-      index = pumps.find_where(pump => pump.plan.name.bytes == name) else fail Mistake.unknown_pump
+      index = find_pump(skid, name)
       if pumps[index].plan.is_flush_pump() { fail Mistake.takes_no_target }
+      if pumps[index].is_parked { fail Mistake.parked_pump }
       number = digits.parse_digits(10) else fail Mistake.bad_volume
       :target(index, Size.of(number) else fail Mistake.bad_volume)
     }
     else => fail Mistake.unknown_request
   }
+}
+
+fn find_pump(skid: Skid, name: [u8]) -> Size {
+  skid.pumps.find_where(pump => pump.plan.name.bytes == name) else fail Mistake.unknown_pump
 }
 
 pub fn status(skid: Skid) -> Text {
@@ -129,6 +154,7 @@ fn state(skid: Skid, index: Size) -> Text {
       or result == "stop unconfirmed, counts as feeding")
 
   claim if result == "done" { not skid.pumps[index].needs_stroke() }
+  claim (result == "parked") == skid.pumps[index].is_released()
 
   // The harm: the run ends with a header that the operator takes for clean.
   claim if result == "standing by" and skid.is_halted {
@@ -140,6 +166,7 @@ fn state(skid: Skid, index: Size) -> Text {
     :unattended | :unchecked => "no driver, counts as feeding"
     :stopping => "stop unconfirmed, counts as feeding"
     :starting | :feeding | :stroking => "feeding"
+    :stopped if pump.is_parked => "parked"
     :stopped if pump.plan.is_flush_pump() => {
       is_unfinished = skid.flush_requests.has(pump.plan.header)
       if skid.is_halted and is_unfinished { "stopped short" } else { "standing by" }

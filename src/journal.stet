@@ -51,6 +51,7 @@ pub table KillReason | level: logging.Level | explanation: LogLine {
   missed_heartbeats  | :warn                | "it missed its heartbeats"
   missed_ack         | :warn                | "it didn't acknowledge a command"
   bad_line           | :warn                | "it broke the protocol"
+  parked             | :info                | "its pump is parked"
   shutdown           | :info                | "the supervisor is ending"
 }
 
@@ -75,6 +76,9 @@ pub fn target(pump: Pump) {
 pub fn flushed(pump: Pump, chemical: Str) {
   write(:info, "flushed", pump, [("chemical", "{chemical}")])
 }
+
+// This pump is confirmed stopped, and its driver has been killed for good.
+pub fn parked(pump: Pump) { write(:info, "parked", pump) }
 
 // The supervisor is ending, and this pump may still be on.
 pub fn unconfirmed(pump: Pump) { write(:error, "unconfirmed", pump) }

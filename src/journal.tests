@@ -84,6 +84,26 @@ test "an acknowledgement that isn't believed is logged, with the kill and the re
   })
 }
 
+test "a pump is logged as parked once, after its stop and the kill of its driver" {
+  pause = each(0ms, 1s)
+  with_plant(demo, () => {
+    skid = start_command("run plant")
+    wait(pause)
+    skid.type_text("park hypo\npark hypo\n")
+    wait(100ms)
+    skid.type_text("park hypo\n")
+    skid.close_input()
+    expect skid.wait_for_exit(1m) == 1
+    expect entries_of("hypo", skid.stderr()) == [
+      "level:info msg:launch",
+      "level:info msg:command command:stop",
+      "level:info msg:ack command:stop counter:0 strokes:0",
+      "level:info msg:kill reason:its pump is parked",
+      "level:info msg:parked",
+    ]
+  })
+}
+
 test "a pump that's never confirmed stopped is logged as an error" {
   with_plant(demo, () => {
     write_file("plant/pumps/trim/state", "ajar\n")

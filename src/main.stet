@@ -21,11 +21,13 @@ claim never uses Skid.next_command except [supervisor.Supervisor.send_next_comma
 claim never uses Skid.acknowledge except [supervisor.Supervisor.accept]
 claim never uses Skid.set_target except [supervisor.Supervisor.obey]
 claim never uses Skid.request_flush except [supervisor.Supervisor.obey]
+claim never uses Skid.park except [supervisor.Supervisor.obey]
 claim never uses supervisor.Supervisor.obey except [supervisor.Supervisor.read_requests]
 claim never uses Skid.attach_driver except [supervisor.Supervisor.launch]
 
 claim never uses children.Children.stop except [
   supervisor.Supervisor.kill,
+  supervisor.Supervisor.end_driver_if_released,
   supervisor.Supervisor.end_drivers,
 ]
 

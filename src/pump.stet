@@ -86,6 +86,12 @@ pub fn Pump.is_released(self) -> Bool {
   @is_parked and not @counts_as_feeding()
 }
 
+pub fn Pump.has_driver(self) -> Bool {
+  claim result == (@phase != :unattended and not @is_released())
+
+  @phase is not :unattended and not @is_released()
+}
+
 pub fn Pump.park(edit self) {
   require not @plan.is_flush_pump()
   claim identical(self, Pump { ..old self, is_parked: true })

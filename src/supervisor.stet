@@ -23,7 +23,8 @@ const shortest_wait = 5ms
 type Link {
   lines: streams.LineReader,
   dog: Watchdog,
-  // When to start a driver. It's none while there's a process, even one that's being killed.
+  // When to start a driver. It's none while there's a process, even one that's being killed, and
+  // once a parked pump has been released.
   launch_at: MonotonicTime?,
   has_had_driver: Bool = false,
   // When the next stroke may be commanded. It belongs to the pump, and so outlasts its drivers.
@@ -68,7 +69,7 @@ pub fn shutdown_time(plan: Plan) -> Duration {
   watchdog.patience(plan.heartbeat_ms) * 3 + restart_delay * 2
 }
 
-// Doses until the operator's input has ended and the targets are reached, or the operator quits, or
+// Doses until the operator's input has ended and there's no work left, or the operator quits, or
 // the task is canceled. It then stops the pumps, and returns the skid as it ended. Each pump's
 // device is a folder in `devices`.
 pub fn run(plan: Plan, devices: Path) -> Skid {
@@ -106,7 +107,7 @@ fn new_reader() -> streams.LineReader { streams.LineReader.new_fail_fast(protoco
 
 fn Supervisor.dose(edit self) {
   while not tasks.is_canceled() and not @skid.is_halted {
-    if @typed is none and @skid.has_reached_targets() and @skid.is_all_stopped() { return }
+    if @typed is none and not @skid.has_work_left() and @skid.is_all_stopped() { return }
     @act()
     @wait()
   }
@@ -251,6 +252,7 @@ fn Supervisor.obey(edit self, line: [u8]) {
   }
 
   claim before Skid.request_flush(_, index) { console.parse returned some(:flush(index)) }
+  claim before Skid.park(_, index) { console.parse returned some(:park(index)) }
 
   request = console.parse(line, @skid) catch mistake { return refuse(mistake) }
 
@@ -259,6 +261,15 @@ fn Supervisor.obey(edit self, line: [u8]) {
     :status => Replies.add(console.status(@skid))
     :flush(index) => {
       @skid.request_flush(index)
+      Replies.add("ok")
+    }
+    :park(index) => {
+      if not @skid.pumps[index].is_parked {
+        @skid.park(index)
+        @end_driver_if_released(index)
+      }
+
+      // The wait that read this line wrote out the commands that were queued, so none follows this.
       Replies.add("ok")
     }
     :target(index, microlitres) => {
@@ -274,9 +285,9 @@ fn Supervisor.time_until_due(self) -> Duration {
   var soonest = @watch.longest_step
   for index, link in @links {
     if link.launch_at is some(due) { soonest = min(soonest, due - now) }
-    phase = @skid.pumps[index].phase
-    if phase is not :unattended { soonest = min(soonest, link.dog.deadline() - @watch.elapsed) }
-    if phase is :feeding { soonest = min(soonest, link.stroke_at - now) }
+    pump = @skid.pumps[index]
+    if pump.has_driver() { soonest = min(soonest, link.dog.deadline() - @watch.elapsed) }
+    if pump.phase is :feeding { soonest = min(soonest, link.stroke_at - now) }
   }
 
   soonest
@@ -437,6 +448,8 @@ fn Supervisor.accept(edit self, index: Size, line: [u8]) -> Bool {
         trace = @skid.traces[at]
         if not trace.remains() { journal.flushed(pump, trace.chemical) }
       }
+
+      @end_driver_if_released(index)
     }
   }
 
@@ -446,21 +459,36 @@ fn Supervisor.accept(edit self, index: Size, line: [u8]) -> Bool {
 // Does nothing if the driver is gone, or has been killed already.
 fn Supervisor.kill(edit self, index: Size, reason: KillReason) {
   // The pump counts as feeding from now, and nothing more from this driver is believed.
-  claim @skid.pumps[index].phase == :unattended
-  claim if (old @skid).pumps[index].phase != :unattended {
+  claim (old @skid).pumps[index].is_released() or @skid.pumps[index].phase == :unattended
+  claim if (old @skid).pumps[index].has_driver() {
     children.Children<Size>.stop(_, index) called
       and any journal.kill(pump, why) returned _ { is_at(pump, @skid, index) and why == reason }
   }
 
-  if @skid.pumps[index].phase is :unattended { return }
+  if not @skid.pumps[index].has_driver() { return }
   journal.kill(@skid.pumps[index], reason)
   @skid.lose_driver(index)
   @drivers.stop(index)
 }
 
-fn Supervisor.note_exit(edit self, index: Size, status: exec.ExitStatus) {
-  claim @skid.pumps[index].phase == :unattended and @links[index].launch_at is not none
+// Call this when a pump has just been parked, or its driver has just been believed. Without its
+// driver, a parked pump that may still be on could never be confirmed stopped.
+fn Supervisor.end_driver_if_released(edit self, index: Size) {
+  pump = @skid.pumps[index]
+  if not pump.is_released() { return }
+  journal.kill(pump, :parked)
+  @drivers.stop(index)
+  journal.parked(pump)
+}
 
+fn Supervisor.note_exit(edit self, index: Size, status: exec.ExitStatus) {
+  claim if (old @skid).pumps[index].is_released() {
+    identical(self, old self)
+  } else {
+    @skid.pumps[index].phase == :unattended and @links[index].launch_at is not none
+  }
+
+  if @skid.pumps[index].is_released() { return }
   journal.exit(@skid.pumps[index], status)
   @skid.lose_driver(index)
   @links[index].launch_at = Clock.monotonic() + restart_delay
@@ -469,7 +497,7 @@ fn Supervisor.note_exit(edit self, index: Size, status: exec.ExitStatus) {
 fn Supervisor.end_drivers(edit self) {
   for pump in @skid.pumps {
     if pump.counts_as_feeding() { journal.unconfirmed(pump) }
-    if pump.phase is not :unattended { journal.kill(pump, :shutdown) }
+    if pump.has_driver() { journal.kill(pump, :shutdown) }
   }
 
   @drivers.stop_all()

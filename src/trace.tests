@@ -183,7 +183,7 @@ test "a flush that can't be asked for is refused, and changes nothing" {
       error: a flush pump has no target
       error: that header has no flush pump
       error: there's no such header
-      error: the commands are: target PUMP MICROLITRES, flush HEADER, status, quit
+      error: the commands are: target PUMP MICROLITRES, flush HEADER, park PUMP, status, quit
       pump   header  chemical      strokes  dosed_ul  target_ul  state
       acid   inlet   acid                0         0        249  done
       hypo   inlet   hypochlorite        0         0          0  done
