@@ -1,7 +1,7 @@
 // These tests run the real supervisor and drivers while things fail, and judge them by what the
 // pumps themselves do.
 import error
-import server/scenarios { run_command, start_command, wait, write_file }
+import server/scenarios { HostProcess, becomes_true, run_command, start_command, wait, write_file }
 import ./driver
 import ./main
 import ./protocol { Command }
@@ -298,6 +298,85 @@ test "the pipe is flushed between rivals while targets change, drivers hang and 
     expect skid.wait_for_exit(1m) == 0 and Pumps.on.is_empty()
     expect Pumps.in_pipe.all((_, left) => left == 0)
   }))
+}
+
+// How many times the log has this pump told to start or stroke.
+fn count_moves(pump: Rival, skid: HostProcess) -> Int {
+  events_of(pump.name, skid.stderr()).count(event => event is "command start" | "command stroke")
+}
+
+type Trouble = park(Rival) | target(Rival, Volume) | flush | hang(FlushedPump) | kill(FlushedPump)
+type Troubles = List<(Trouble, Pause)> where it.size <= 10
+
+test "pumps are parked while drivers hang and die, and are told to move no more" (
+  troubles: Troubles,
+) {
+  set_time_limit(120s)
+  with_fake_pumps(flushed.replace(": 500}", ": 3000}"), () => always(is_flushed_between, () => {
+    skid = start_command("run plant")
+    wait(20ms)
+    var targets_ul = [3000, 800], moves_when_parked: [Int?; 2] = [none; 2]
+    for (trouble, pause_ms) in troubles {
+      match trouble {
+        :park(pump) => {
+          printed = skid.stdout()
+          skid.type_text("park {pump.name}\n")
+          expect becomes_true(20ms, () => skid.stdout() == printed + "ok\n")
+          moves_when_parked[Int(pump)] = moves_when_parked[Int(pump)] else count_moves(pump, skid)
+        }
+        :target(pump, volume) => {
+          skid.type_text("target {pump.name} {volume}\n")
+          if moves_when_parked[Int(pump)] is none { targets_ul[Int(pump)] = volume }
+        }
+        :flush => skid.type_text("flush inlet\n")
+        :hang(pump) => driver_of(pump.name, skid).signal(:stop)
+        :kill(pump) => driver_of(pump.name, skid).signal(:kill)
+      }
+
+      // Each line is answered before the next is typed.
+      wait(Duration.from_ms(pause_ms) + 5ms)
+    }
+
+    skid.close_input()
+    exit_code = skid.wait_for_exit(1m)
+    is_short =
+      Rival.all.any(pump => (strokes_of(pump) + 1) * pump.stroke_ul <= targets_ul[Int(pump)])
+    expect exit_code == (if is_short { 1 } else { 0 }) and Pumps.on.is_empty()
+    rows = skid.stdout().lines().last_items(3)
+    for pump in Rival.all {
+      var state = "done"
+      if moves_when_parked[Int(pump)] is some(moves) {
+        state = "parked"
+        log = events_of(pump.name, skid.stderr())
+        expect count_moves(pump, skid) == moves and log.find("parked") == log.size - 1
+      }
+
+      strokes = strokes_of(pump)
+      expect rows[Int(pump)].words().list()[3..].join(" ")
+        == "{strokes} {strokes * pump.stroke_ul} {targets_ul[Int(pump)]} {state}"
+    }
+  }))
+}
+
+test "whichever call to a pump is lost or held up, a parked feed is stopped before its rival starts" {
+  set_time_limit(120s)
+  with_fake_pumps(rivals.replace(": 500}", ": 500000}"), () => {
+    skid = always(is_unmixed, () => {
+      simulate(only: [:lost_request, :lost_reply, :slow, :outage], () => {
+        started = start_command("run plant")
+        wait(50ms)
+        started.type_text("park acid\n")
+        started.close_input()
+        expect started.wait_for_exit(1h) == 1
+        started
+      })
+    })
+
+    expect Pumps.on.is_empty() and strokes_of(:hypo) == 2
+    expect skid.stdout().lines()[2].words().list()[3..].join(" ")
+      == "{strokes_of(:acid)} {strokes_of(:acid) * 250} 500000 parked"
+    expect_stops_before_starts()
+  })
 }
 
 // How an earlier run may have left a pump. An orphan is a driver that's yet to obey a start.

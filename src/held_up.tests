@@ -1,5 +1,6 @@
 // These tests leave the supervisor's log or its output unread, while its drivers run on.
 import exec { Script, ScriptStep }
+import net { Net }
 import sim { Sim }
 import tasks
 import server/scenarios { start_command, wait }
@@ -53,6 +54,67 @@ test "at whichever line the log stalls, only a hung driver is killed, and a quit
       log = events(skid.stderr())
       expect log.size <= 24
         and log.filter(event => event.ends_with("restart")) == ["hypo restart", "acid restart"]
+    },
+  )
+}
+
+// What the supervisor writes to its drivers and to the operator, as calls in one order.
+port Wire {
+  note(text: Str)
+}
+
+data PipeTap {}
+data OutputTap {}
+
+PipeTap is Net {
+  forward listen, listen_as, accept, connect, connect_public, read, write, write_pieces
+  forward write_counted, read_some, peek, wait_for_any, wait_for_close, bytes_written
+  forward unacked_bytes, peer_key, cancel_on_close, shutdown, cancel_holder, close, reset_on_close
+  forward is_open, keep_open, attach_to_task
+
+  fn write_some(self, pipe: net.Conn, bytes: [u8]) -> Net.write_some {
+    Wire.note(bytes.utf8_lossy())
+    Net.write_some(pipe, bytes)
+  }
+}
+
+OutputTap is Stdout {
+  forward write, flush
+
+  fn write_unbuffered(self, data: [u8], more_ms: Int) -> Stdout.write_unbuffered {
+    Wire.note(data.utf8_lossy())
+    Stdout.write_unbuffered(data, more_ms)
+  }
+}
+
+// A command is logged before it's written to its driver, so a stall lets the line arrive between.
+test "at whichever line the log stalls, no start or stroke is written after the answer to park"
+    with Countdown = Counter {} {
+  lines_before_stall = each(0..12)
+  scenarios.run(
+    () => {
+      with Log = StallingLog { lines_before_stall }, Net = PipeTap {}, Stdout = OutputTap {} {
+        main.main()
+      }
+    },
+    autostart: false,
+    files: [("plant/skid.json", rivals.replace(": 1000}", ": 0}").bytes)],
+    other_programs: _ => main.main(),
+    () => {
+      skid = start_command("run plant")
+      wait(5s)
+      skid.type_text("park acid\n")
+      skid.close_input()
+      exit_code = skid.wait_for_exit(1m)
+      expect exit_code == if device("acid") == "off 2" { 0 } else { 1 }
+      expect skid.stdout().contains(" 500  parked\n")
+
+      written = Wire.note.calls.map(call => call.args.text)
+      answer = written.find_where(text => text.starts_with("ok\n")) else panic("park is answered")
+      expect not written[answer..].any(text => text is "start\n" | "stroke\n")
+      log = events(skid.stderr())
+      expect written.count(text => text == "stroke\n")
+        == log.count(event => event == "acid command stroke")
     },
   )
 }
