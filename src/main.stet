@@ -23,6 +23,7 @@ claim never uses Skid.set_target except [supervisor.Supervisor.obey]
 claim never uses Skid.request_flush except [supervisor.Supervisor.obey]
 claim never uses Skid.park except [supervisor.Supervisor.obey]
 claim never uses supervisor.Supervisor.obey except [supervisor.Supervisor.read_requests]
+claim never uses journal.parked except [supervisor.Supervisor.end_driver_if_released]
 claim never uses Skid.attach_driver except [supervisor.Supervisor.launch]
 
 claim never uses children.Children.stop except [

@@ -58,6 +58,14 @@ type Supervisor {
       }
   }
 
+  // A parked pump stays parked, and one that's been released is never taken for feeding again.
+  claim every method {
+    @skid.pumps.size == (old @skid).pumps.size and every index, was in (old @skid).pumps {
+      (if was.is_parked { @skid.pumps[index].is_parked })
+        and if was.is_released() { @skid.pumps[index].is_released() }
+    }
+  }
+
 // Whether a log entry about this pump has the name of the one at that position.
 spec fn is_at(pump: Pump, skid: Skid, index: Int) -> Bool {
   pump.plan.name == skid.pumps[index].plan.name
@@ -254,6 +262,26 @@ fn Supervisor.obey(edit self, line: [u8]) {
   claim before Skid.request_flush(_, index) { console.parse returned some(:flush(index)) }
   claim before Skid.park(_, index) { console.parse returned some(:park(index)) }
 
+  // The harm: the operator is told `ok`, and the pump is still in the run.
+  claim every console.parse returned request {
+    if request is some(:park(index)) { index < @skid.pumps.size and @skid.pumps[index].is_parked }
+  }
+
+  // The harm: parking changes a target or a dose.
+  claim every console.parse returned request {
+    if request is some(:park(_)) {
+      every index, was in (old @skid).pumps {
+        @skid.pumps[index].target_ul == was.target_ul and @skid.pumps[index].strokes == was.strokes
+      }
+    }
+  }
+
+  claim every index, was in (old @skid).pumps {
+    if @skid.pumps[index].is_released() and not was.is_released() {
+      Supervisor.end_driver_if_released(_, index) called
+    }
+  }
+
   request = console.parse(line, @skid) catch mistake { return refuse(mistake) }
 
   match request else return {
@@ -419,6 +447,10 @@ fn Supervisor.accept(edit self, index: Size, line: [u8]) -> Bool {
     }
   }
 
+  claim if @skid.pumps[index].is_released() and not (old @skid).pumps[index].is_released() {
+    Supervisor.end_driver_if_released(_, index) called
+  }
+
   claim before Watchdog.note_beat { protocol.parse_message(line) == :beat }
   claim before Watchdog.note_ack { Skid.acknowledge returned true }
 
@@ -474,6 +506,15 @@ fn Supervisor.kill(edit self, index: Size, reason: KillReason) {
 // Call this when a pump has just been parked, or its driver has just been believed. Without its
 // driver, a parked pump that may still be on could never be confirmed stopped.
 fn Supervisor.end_driver_if_released(edit self, index: Size) {
+  claim identical(@skid, old @skid)
+  claim if @skid.pumps[index].is_released() {
+    children.Children<Size>.stop(_, index) called
+      and (any journal.kill(pump, _) returned _ { is_at(pump, @skid, index) })
+      and any journal.parked(pump) returned _ { is_at(pump, @skid, index) }
+  } else {
+    children.Children.stop never called and journal.parked never called
+  }
+
   pump = @skid.pumps[index]
   if not pump.is_released() { return }
   journal.kill(pump, :parked)
