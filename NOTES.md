@@ -26,7 +26,7 @@
 - Each stroke command counts toward a flush at most once, and only if the next acknowledgement shows that the counter moved. That may be a fresh driver's stop. Any other move of the counter is in the table, but flushes nothing.
 - A typed flush pauses while any dosing pump on its header counts as feeding, even one of the flush pump's own chemical. On a header that's already clean and has nothing left to dose, it ends at once, with no stroke.
 - A flush stroke that's acknowledged during a shutdown still counts, and may finish a typed flush.
-- `park` is answered at once. The driver is killed, `parked` is logged and the row says `parked` only when the pump's stop is confirmed, which may be during a shutdown. The log has that kill, and no `exit` after it.
+- A parked pump's stop may be confirmed during a shutdown, which finishes the parking. The log has its driver's kill and then `parked`, once, and no `exit` after them.
 - A start or a stroke that was sent before `park` may still be carried out, and such a stroke counts.
 - A parked pump's trace stays until it's flushed for another feed or a typed flush. Parking ends a typed flush that was waiting only for that pump's target.
 - A chemical that's listed twice has one trace. A `flush_ul` of 0 or `null` is refused.

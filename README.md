@@ -26,17 +26,18 @@ Without `< /dev/null` it keeps running, and you can type:
 |-|-|
 | `target acid 8000` | Sets that pump's total for this run, in microlitres. A target that's already reached, such as 0, stops its feed |
 | `flush inlet` | Has that header left clean, once its doses are done. It needs a [flush pump](#flushing) |
+| `park acid` | Takes that dosing pump out of this run, [so that it can be worked on](#parking) |
 | `status` | Prints the table above |
 | `quit` | Stops every pump and exits, as Ctrl-C, SIGTERM and SIGHUP do |
 
 A line may have 1024 bytes, not counting its newline. A longer one gets one error, and no part of it is obeyed.
 
-At the end of its input (Ctrl-D), it finishes the targets and any typed flush, and exits.
+At the end of its input (Ctrl-D), it finishes any typed flush and the targets of the pumps that aren't parked, and exits.
 
 | Exit code | Meaning |
 |-|-|
 | 0 | The targets were reached, every typed flush was finished, every pump is confirmed stopped, and the log is whole |
-| 1 | Every pump is confirmed stopped, but some are short of their targets, or a typed flush is unfinished |
+| 1 | Every pump is confirmed stopped, but some are short of their targets, parked or not, or a typed flush is unfinished |
 | 2 | It couldn't start: the plan is wrong, another supervisor has this folder, or a pump that's no longer in the plan may still be on |
 | 3 | **A pump wasn't confirmed stopped, and may still be on** |
 | 101 | It would have been 0, but the output or a line of the log couldn't be written. Or the supervisor had a bug: it then prints no table, and no stop is confirmed |
@@ -56,11 +57,16 @@ A pump with `flush_ul` is its header's flush pump, and the others are dosing pum
 
 On such a header, a chemical leaves a trace whenever one of its pumps there counts as feeding, even an idle one that has lost its driver. A run begins with a trace of every listed chemical but the flush pump's own. A trace goes once a flush's strokes have been commanded and acknowledged since its chemical last counted as feeding, and the log then has `flushed`, with the `chemical`. The strokes add up across pauses and restarts, and count toward all such traces at once.
 
-No pump starts or strokes while a trace clashes with it. One that's held back by nothing else is `waiting for a flush`, and the flush pump runs only while there is one, or for a typed flush. Other feeds go on meanwhile.
+No pump starts or strokes while a trace clashes with it. One that has a stroke to make, isn't parked and is held back by nothing else is `waiting for a flush`, and the flush pump runs only while there is one, or for a typed flush. Other feeds go on meanwhile.
 
-After `flush HEADER`, the header's targets are dosed first, even if they're raised later. It's then flushed until no trace is left, which ends the request.
+After `flush HEADER`, the header's targets are dosed first, even if they're raised later, unless their pumps are parked. It's then flushed until no trace is left, which ends the request.
 
 In the table, a flush pump has its strokes and volume for the whole run, and `-` for a target. Once it's confirmed stopped it's `standing by`, or `stopped short` if the run was stopped with its typed flush unfinished. `standing by` during a run doesn't say that the header is clean, since the request may still be waiting for the doses.
+
+## Parking
+After `park PUMP`, that pump is never told to start or stroke again in the run, and takes no new target. It's stopped, and its driver is then killed for good. The log has `parked`, and so does its row, which keeps its strokes, dose and target. It holds up no other pump and no typed flush, and no flush is run for it. If another whole stroke would have fitted in its target, the run exits with 1. The next run uses it as usual.
+
+**Wait for `parked` before you work on it,** since `ok` only says that the request was heard. Until its stop is confirmed the pump counts as feeding, like any other: it holds up its rivals, a typed flush and the end of the run, and a hung or dead driver is replaced so that it can be stopped. Once it's `parked` the supervisor takes it to be off, and won't know if it's switched on by hand.
 
 ## What's proved
 Of the supervisor's record of the pumps and its choice of commands (src/interlock.stet, src/pump.stet, src/trace.stet and src/skid.stet):
@@ -73,14 +79,16 @@ Of the supervisor's record of the pumps and its choice of commands (src/interloc
 - A header with a flush pump begins with a trace of every listed chemical but that pump's own. A trace starts over whenever its chemical counts as feeding there, and at no other time.
 - A trace goes after the fewest whole strokes that give `flush_ul`. A stroke counts toward it once, and only if it was commanded since its chemical last counted as feeding, and the flush pump's next acknowledgement shows it.
 - No pump is told to start or stroke while a trace clashes with it.
-- A flush pump is told to start or stroke only while a feed is held back by traces alone, or a typed flush is due on a header whose doses are done. Otherwise it's told to stop. Each of its strokes is for a trace that's still there.
-- A typed flush ends just when its header has no trace left, and its dosing pumps have reached their targets and are confirmed stopped.
+- A flush pump is told to start or stroke only while a feed is held back by traces alone, or a typed flush is due on a header whose doses are done or parked. A parked pump never counts as such a feed. Otherwise it's told to stop. Each of its strokes is for a trace that's still there.
+- A typed flush ends just when its header has no trace left, and its dosing pumps are confirmed stopped, and have reached their targets or are parked.
+- A parked pump stays parked, and is never told to start or stroke. If it's feeding, its next command is a stop. Once that's confirmed it never counts as feeding again.
 - Once the skid is halted it stays so, and no pump is told to start or stroke.
 
 Of the steps of the loop (src/supervisor.stet, src/watchdog.stet and src/stopwatch.stet):
-- A driver is sent exactly the commands that were chosen for its pump. The record is given only acknowledgements that were read from a driver's line, and targets and flush requests that were read from a typed one.
-- A pump's driver counts as lost from the moment that it's killed for a fault, or its exit is noted. Only a newly started process counts as a fresh one.
-- A driver counts as hung if, and only if, four intervals have passed since its last noted heartbeat, or since a noted command that it still owes. Each round kills those that it finds hung, before it sends any command.
+- A driver is sent exactly the commands that were chosen for its pump. The record is given only acknowledgements that were read from a driver's line, and targets, flush requests and parkings that were read from a typed one.
+- A pump's driver counts as lost from the moment that it's killed for a fault, or its exit is noted, unless the pump is parked and confirmed stopped. Only a newly started process counts as a fresh one.
+- A line that's read as `park` leaves that pump parked, and changes no pump's target or strokes. Its driver is killed, and `parked` is handed to the log, as soon as the pump is both parked and confirmed stopped, and `parked` is never logged sooner. That driver's exit brings no restart.
+- A driver counts as hung if, and only if, four intervals have passed since its last noted heartbeat, or since a noted command that it still owes. Each round kills those that it finds hung, and hasn't killed already, before it sends any command.
 - Every command that a round sends is noted, whichever pump it's for, and is timed from after the last of them was logged.
 - The stopwatch that times those intervals counts a short step in full, and a hold-up of any length as at most one step. That a step is one heartbeat, and leaves time to catch up with the drivers, is only tested.
 - After an acknowledgement that reports a stroke, that pump's next isn't commanded for `stroke_ms`. Nothing shortens that wait, not even a restart.
@@ -92,7 +100,7 @@ Of the command (src/main.stet, src/plan.stet and src/console.stet):
 - A run exits with 0 only if the runtime's count of lost lines was still 0 after the log's last entry. That it counts every loss is only tested.
 - A run starts only after a search has found no unplanned pump that may be on. The search asks of every unplanned pump that's listed whether it's off. Listing and reading the pumps is only tested.
 - A typed line is refused as too long if, and only if, it passes 1024 bytes, and then just once. No more than that is kept of it, and only a whole line within the limit is obeyed.
-- The word for a pump's state says that it's feeding, or counts as feeding, unless its stop is confirmed. A run that's stopped doesn't call a flush pump `standing by` if its typed flush is unfinished.
+- The word for a pump's state says that it's feeding, or counts as feeding, unless its stop is confirmed. It's `parked` just when the pump is parked and that stop is confirmed. A run that's stopped doesn't call a flush pump `standing by` if its typed flush is unfinished.
 
 The proofs stop in three places. They take a driver's word for what its pump did. They cover the calls that return, so they don't show that the loop gets anywhere, or never panics. And the program checks at run time, by a panic, that a pump's position is in range and that it has only one driver.
 
@@ -103,8 +111,9 @@ The rest is:
 - what the log's entries say, and that it has the kills at shutdown and the lines after one that's too long
 - the warning of a lost log, and that the doses are the same without the log
 - the replies to typed lines, and that a typed flush is passed on to the record
+- that a command which was chosen before `park` is written to its driver before the `ok`, and that a run's end doesn't wait for a parked pump's target
 - the rest of the printed table, including its doses and `waiting for a flush`, and that replies are all written without holding up the loop
 
-src/faults.tests runs the whole program with hung and killed drivers, changing targets, crashes and failing disks. With fake pumps, it checks at every simulated step that the header isn't mixed, and afterward that each start followed the other feed's stop acknowledgement. Three of its tests check that the reported doses are what the pumps really gave, and another tries what an earlier run may have left. Three more watch what's left in the pipe, through lost calls, hung drivers and crashes, and from one run to the next. Two of its simulations try most of their single faults, and the two with a flush pump try about a quarter of theirs. src/flush_model.tests compares each command, trace and typed flush with a model's. src/held_up.tests stalls the log at each line of a run, and leaves the output unread. src/lost_log.tests loses each line of the log in turn. The scripts in test/ use real processes and signals, a log and an output that nobody reads, a log that's cut short at each of its lines, a typed line of 300 MB, and skids of 100 pumps, with and without flush pumps.
+src/faults.tests runs the whole program with hung and killed drivers, changing targets, crashes and failing disks. With fake pumps, it checks at every simulated step that the header isn't mixed, and afterward that each start followed the other feed's stop acknowledgement. Three of its tests check that the reported doses are what the pumps really gave, and another tries what an earlier run may have left. Three more watch what's left in the pipe, through lost calls, hung drivers and crashes, and from one run to the next. Two park pumps while calls are lost and drivers hang. Its simulations without a flush pump try most of their single faults, and the two with one try about a quarter of theirs. src/flush_model.tests compares each command, trace and typed flush with a model's, while pumps are lost and parked. src/held_up.tests stalls the log at each line of a run, and leaves the output unread. src/lost_log.tests loses each line of the log in turn. The scripts in test/ use real processes and signals, a log and an output that nobody reads, a log that's cut short at each of its lines, a typed line of 300 MB, and skids of 100 pumps, with and without flush pumps, and with half of them parked.
 
 NOTES.md has the finer rules.
