@@ -69,38 +69,42 @@ After `park PUMP`, that pump is never told to start or stroke again in the run, 
 **Wait for `parked` before you work on it,** since `ok` only says that the request was heard. Until its stop is confirmed the pump counts as feeding, like any other: it holds up its rivals, a typed flush and the end of the run, and a hung or dead driver is replaced so that it can be stopped. Once it's `parked` the supervisor takes it to be off, and won't know if it's switched on by hand.
 
 ## What's proved
+A pump *counts as feeding* whenever it may be on: from the start of the run, a start command or the loss of its driver, until its stop is confirmed.
+
 Of the supervisor's record of the pumps and its choice of commands (src/interlock.stet, src/pump.stet, src/trace.stet and src/skid.stet):
 - Two incompatible chemicals are never both enabled on one header. A pump is enabled from its start command until its stop is acknowledged.
-- A feed request is granted if, and only if, every chemical that's feeding the header is compatible.
+- A feed request is granted if, and only if, every chemical that counts as feeding its header is compatible with it.
 - A pump whose driver is lost counts as feeding until a fresh driver has been attached, told to stop it, and has acknowledged that. No pump that clashes with it is told to start or stroke meanwhile, and one that's feeding gets a stop as its next command.
-- An acknowledgement is believed if, and only if, it names the command that's owed and its counter hasn't gone back. A stroke's counter has to have moved.
+- An acknowledgement is believed if, and only if, it answers the driver's outstanding command and the pump's stroke counter hasn't gone back. For a stroke, the counter has to have moved.
 - A pump's dose is its acknowledged strokes times its stroke volume, and only an acknowledgement changes it.
 - A dosing pump's stroke is commanded only if it fits within the target, on top of the acknowledged ones. The target is the plan's until it's set anew.
 - A header with a flush pump begins with a trace of every listed chemical but that pump's own. A trace starts over whenever its chemical counts as feeding there, and at no other time.
 - A trace goes after the fewest whole strokes that give `flush_ul`. A stroke counts toward it once, and only if it was commanded since its chemical last counted as feeding, and the flush pump's next acknowledgement shows it.
 - No pump is told to start or stroke while a trace clashes with it.
-- A flush pump is told to start or stroke only while a feed is held back by traces alone, or a typed flush is due on a header whose doses are done or parked. A parked pump never counts as such a feed. Otherwise it's told to stop. Each of its strokes is for a trace that's still there.
+- A flush pump is told to start or stroke only for a pump that isn't parked and is held back by traces alone, or for a typed flush on a header whose doses are done or parked. When neither needs it, it's told to stop. Each of its strokes is for a trace that's still there.
 - A typed flush ends just when its header has no trace left, and its dosing pumps are confirmed stopped, and have reached their targets or are parked.
 - A parked pump stays parked, and is never told to start or stroke. If it's feeding, its next command is a stop. Once that's confirmed it never counts as feeding again.
-- Once the skid is halted it stays so, and no pump is told to start or stroke.
+- Once a shutdown has begun, no pump is told to start or stroke.
 
 Of the steps of the loop (src/supervisor.stet, src/watchdog.stet and src/stopwatch.stet):
-- A driver is sent exactly the commands that were chosen for its pump. The record is given only acknowledgements that were read from a driver's line, and targets, flush requests and parkings that were read from a typed one.
+- A driver is sent exactly the commands that were chosen for its pump.
+- Every acknowledgement in the record came from that pump's driver, and every new target, flush request and parking came from a typed line.
 - A pump's driver counts as lost from the moment that it's killed for a fault, or its exit is noted, unless the pump is parked and confirmed stopped. Only a newly started process counts as a fresh one.
-- A line that's read as `park` leaves that pump parked, and changes no pump's target or strokes. Its driver is killed, and `parked` is handed to the log, as soon as the pump is both parked and confirmed stopped, and `parked` is never logged sooner. That driver's exit brings no restart.
-- A driver counts as hung if, and only if, four intervals have passed since its last noted heartbeat, or since a noted command that it still owes. Each round kills those that it finds hung, and hasn't killed already, before it sends any command.
-- Every command that a round sends is noted, whichever pump it's for, and is timed from after the last of them was logged.
-- The stopwatch that times those intervals counts a short step in full, and a hold-up of any length as at most one step. That a step is one heartbeat, and leaves time to catch up with the drivers, is only tested.
+- An accepted `park` leaves that pump parked, and changes no pump's target or strokes.
+- `parked` is never logged before the pump is both parked and confirmed stopped, and from then on its driver's exit brings no restart. That the driver is then killed, and `parked` logged, is only tested.
+- A driver counts as hung if, and only if, it has gone four intervals without a heartbeat, or without acknowledging its command. Each round of the loop kills the hung drivers before it sends any command.
+- Every command starts its driver's time to answer, which runs from when that round's commands have all been logged.
+- A hold-up of the supervisor's own, however long, counts against a driver as at most one interval. That the interval here and above is the plan's `heartbeat_ms`, and leaves time to catch up with the drivers, is only tested.
 - After an acknowledgement that reports a stroke, that pump's next isn't commanded for `stroke_ms`. Nothing shortens that wait, not even a restart.
-- Each command, believed acknowledgement, refused line, kill for a fault and start of a driver is handed to the log. So is each trace that goes, and none that stays.
+- The loop asks for a log entry for each command, believed acknowledgement, refused line that isn't too long, kill for a fault and start of a driver. So it does for each trace that goes, and none that stays. That the entries are written is only tested.
 
 Of the command (src/main.stet, src/plan.stet and src/console.stet):
 - Once its JSON has been read, a plan is accepted if, and only if, it lists every header and chemical that it uses, repeats no pump, has no chemical that's incompatible with itself, and has only such flush pumps as are allowed above. A run keeps that plan's pumps and table to its end.
-- A run's exit code is 0, 1 or 3 as the table above says, and always 3 if a pump is still enabled. Lost output or a lost line of the log turns a 0 into 101, and changes no other code.
-- A run exits with 0 only if the runtime's count of lost lines was still 0 after the log's last entry. That it counts every loss is only tested.
-- A run starts only after a search has found no unplanned pump that may be on. The search asks of every unplanned pump that's listed whether it's off. Listing and reading the pumps is only tested.
+- A run's exit code is 0, 1 or 3 as the table above says, and always 3 if a pump is still enabled. Lost output or a lost line of the log changes no code but 0.
+- A run exits with 0 only if its last table was written, and no line of the log was counted as lost. That every lost line is counted is only tested. **An earlier reply that's lost isn't covered:** it should give 101 too, but can leave a 0 (see REVIEWS.md).
+- A run starts only if every pump that was found outside its plan is off. Finding those pumps and reading their switches is only tested.
 - A typed line is refused as too long if, and only if, it passes 1024 bytes, and then just once. No more than that is kept of it, and only a whole line within the limit is obeyed.
-- The word for a pump's state says that it's feeding, or counts as feeding, unless its stop is confirmed. It's `parked` just when the pump is parked and that stop is confirmed. A run that's stopped doesn't call a flush pump `standing by` if its typed flush is unfinished.
+- In the table, a pump's state says that it's feeding, or counts as feeding, unless its stop is confirmed. It's `parked` just when the pump is parked and that stop is confirmed. A run that's stopped doesn't call a flush pump `standing by` if its typed flush is unfinished.
 
 The proofs stop in three places. They take a driver's word for what its pump did. They cover the calls that return, so they don't show that the loop gets anywhere, or never panics. And the program checks at run time, by a panic, that a pump's position is in range and that it has only one driver.
 
@@ -108,9 +112,9 @@ The proofs stop in three places. They take a driver's word for what its pump did
 The rest is:
 - the loop that ties those steps together: passing each driver's output and exit, and each typed byte, to the right step, telling the watchdog of acknowledgements, heartbeats and the time, waking when something is due, restarting, and shutting down
 - the plan's JSON, the protocol's lines, the drivers and the simulated pumps
-- what the log's entries say, and that it has the kills at shutdown and the lines after one that's too long
+- what the log's entries say, and that it has the kills at shutdown, a driver's line that's too long, and the lines after it
 - the warning of a lost log, and that the doses are the same without the log
-- the replies to typed lines, and that a typed flush is passed on to the record
+- the replies to typed lines, that a correct line is accepted, and that an accepted `target`, `flush` or `quit` takes effect
 - that a command which was chosen before `park` is written to its driver before the `ok`, and that a run's end doesn't wait for a parked pump's target
 - the rest of the printed table, including its doses and `waiting for a flush`, and that replies are all written without holding up the loop
 
