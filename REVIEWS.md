@@ -1,5 +1,39 @@
 # Reviews
 
+## 2027-01-07, of dc7888b
+Two more bugs, both with a log that's read all the time, but slowly. Together they can leave pumps on. The code hasn't changed since the review below, so its two bugs are still open.
+
+### Bugs
+Both use this plan, on one header, with the default heartbeat and every `stroke_ms` at 100: N acid pumps of 100 microlitres a stroke, a hypochlorite pump that clashes with them and has two strokes to make, and a water pump that flushes in three. Standard error goes to a pipe, whose reader sleeps after each read to keep to a given rate. A serial line at 115200 baud takes 11,520 bytes a second.
+
+**1. With a slow log, a large skid's healthy drivers are killed over and over.**
+- Input: N = 500, with targets of two strokes and no typed input. Read the log at 11,520 bytes a second, 4096 at a time. Touch no driver.
+- Right answer: no driver is killed for a fault, and the run takes about a minute. With a fast reader it takes 2 s and logs 650 KB. SPEC.md kills a driver that misses its heartbeats, and README.md and NOTES.md count a hold-up by the log as at most one of the four.
+- What it did: in five minutes it made 6024 kills for `it missed its heartbeats`, and the hypochlorite hadn't made a stroke. I ended it there. N = 300 finished, after 637 such kills and a flush stroke too many. N = 260 had 583, and 230 had none. N = 600 had about 1200 even at 100,000 bytes a second.
+- It spoils `quit` too. With N = 600, targets of 1000 strokes, 30,000 bytes a second and `quit` after 30 s, it exited with 3, though every pump was off and no driver had hung.
+
+**2. With a slow log, one signal doesn't bring a clean stop, and the table is lost.**
+- Input: N = 100, with targets of 1000 strokes. Read the log at 2000 bytes a second, 64 at a time. After 10 s, send one SIGTERM or SIGINT.
+- Right answer: the pumps are stopped, the table is printed, and it exits with 1. README.md says that these signals do as `quit` does, and NOTES.md that when the log holds the supervisor up, a signal is "obeyed within 5 s, and lines are then dropped". If the reader stops altogether, that's what happens: the pumps are off in 0.5 s, and it exits with 1 after 2.5 s.
+- What it did: pumps stayed on for 11 to 13 s. After 20 s the supervisor died by the signal (143 or 130), with nothing on its output, so the run's doses were never reported. N = 50 at 960 bytes a second did the same. With N = 100 at that rate, pumps were on until it died.
+- **With bug 1, it leaves pumps on for good.** Take N = 500 at bug 1's rate, with targets of 1000 strokes, and send SIGTERM up to 15 s after 200 pumps are on. All four such runs died with 143 and no table. Two left acid pumps on, 238 and 51 of them, with no driver and no `unconfirmed` in the log.
+
+### For the owner to decide
+I saw each of these happen.
+- **A second Ctrl-C can leave a pump on.** In the demo, hang the acid's driver in its feed, press Ctrl-C, and press it again 1.2 s later, between that driver's kill and its restart. The acid stays on. README.md warns that no stop is confirmed, but also says that the drivers "then switch their pumps off". A hung driver is just what makes a shutdown slow enough for a second press.
+- **A last line that's cut short is obeyed.** Input that ends in `target hypo 80` with no newline, as if its writer had died in `8000`, lowers the demo's 4000 to 80. No hypochlorite is dosed at the inlet, its row says `done`, and the run exits with 0. The code means to accept such a line, but neither README.md nor NOTES.md says so.
+- **Input that can't be read counts as ended.** With a folder as its input, it doses the plan's targets and exits with 0. Only a line of the log says that any typed targets or parkings went unheard.
+- **A skid.json or a pumps folder that's a link to elsewhere is refused,** with 2 and advice to edit package.stet. FOLDER itself may be a link, and so may one planned pump's folder.
+
+### Tried, and found right
+- Closed standard streams, `nohup`, `timeout`, an ignored SIGCHLD, SIGQUIT, and 300 pumps with 1024 file descriptors.
+- A real terminal, with Ctrl-C in half a line or after Ctrl-S, and a hang-up. Suspending the supervisor for 21 s of a shutdown, and for 5 s with 1000 pumps feeding.
+- Floods of blank lines, zero bytes, `status`, `target` and `flush` while 100 pumps dosed, `quit` with 300 pumps at full speed, and the output piped into the input.
+- Removing the program, spoiling the plan, moving FOLDER (exit code 3) and deleting its lock during a run. Two rivals that share one folder by a link both wait, and the log says why.
+- Rows of the table with one or three chemicals, and numbers with fractions, exponents, quotes or `null`.
+- 110 chemicals that all clash, with a flush between each (4 s).
+- 534,000 strokes with 2400 killed drivers. Every row matched its pump's counter, and memory, descriptors and temporary files didn't pile up.
+
 ## 2027-01-07, of f5b071d
 Two bugs, neither of which mixes a header or changes a dose.
 
