@@ -1,7 +1,7 @@
 # Notes
 
 ## Open questions
-- Should there be a way to park a pump whose stop can't be confirmed? Parking is meant to end a pump's driver for good, and to have it hold up nothing, but that would break rules 1, 2, 6 and 11 while the pump may still be on. So until its stop is confirmed, a parked pump counts as feeding like any other, and a driver that it loses is restarted, only to stop it. One whose driver never comes back still holds up its rivals, its header's typed flush and the end of the run.
+None.
 
 ## Rules that must always hold
 1. Two incompatible chemicals are never both enabled on one header.
@@ -26,6 +26,7 @@
 - Each stroke command counts toward a flush at most once, and only if the next acknowledgement shows that the counter moved. That may be a fresh driver's stop. Any other move of the counter is in the table, but flushes nothing.
 - A typed flush pauses while any dosing pump on its header counts as feeding, even one of the flush pump's own chemical. On a header that's already clean and has nothing left to dose, it ends at once, with no stroke.
 - A flush stroke that's acknowledged during a shutdown still counts, and may finish a typed flush.
+- Until its stop is confirmed, a parked pump counts as feeding, and a driver that it loses is restarted, only to stop it. One whose driver never comes back holds up its rivals, its header's typed flush and the end of the run.
 - A parked pump's stop may be confirmed during a shutdown, which finishes the parking. The log has its driver's kill and then `parked`, once, and no `exit` after them.
 - A start or a stroke that was sent before `park` may still be carried out, and such a stroke counts.
 - A parked pump's trace stays until it's flushed for another feed or a typed flush. Parking ends a typed flush that was waiting only for that pump's target.
