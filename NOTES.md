@@ -18,6 +18,7 @@ None.
 12. A flush pump strokes only while a waiting feed or a typed flush needs it.
 13. Once `park` has been answered with `ok`, that pump is never told to start or stroke again in that run.
 14. Parking a pump changes no other pump's target, and takes no stroke off any pump's total.
+15. However slowly the log is read, one signal stops every pump whose driver answers.
 
 ## Other rules
 - A file with a switch and a stroke counter stands for each pump. It stays switched on if its driver dies, and a fresh driver can read its counter. A real pump needs such a counter too, or a stroke that's cut off by a restart could be repeated.
@@ -40,8 +41,9 @@ None.
 - A run's strokes are how far the pump's counter has moved since its first acknowledgement. So a stroke that a lost driver made and never reported is acknowledged by the fresh driver's stop.
 - A driver is also killed for a line that isn't in the protocol, an acknowledgement that it didn't owe, a counter that goes backward, or a stroke that doesn't move the counter. So a pump whose counter is reset can't be confirmed stopped until the next run.
 - A driver's line that isn't believed is logged as `ignored`, and so is an acknowledgement that comes after its driver was killed. The log cuts a long line short.
-- A log that nobody reads, as with a full pipe or Ctrl-S, holds up the supervisor. No stroke is made and no feed starts, but pumps that are on stay on, a hung driver isn't killed and `quit` isn't heard. No line is lost until a signal, which still ends the run: it's obeyed within 5 s, and lines are then dropped. Those count as lost.
-- The warning of a lost log is a reply like any other, so it follows those that are still unread. If the log recovers, its next line says how many were lost.
+- A log that nobody reads, as with a full pipe or Ctrl-S, holds up the supervisor. No stroke is made and no feed starts, but pumps that are on stay on, a hung driver isn't killed and `quit` isn't heard. No line is lost until a signal.
+- After a signal, the log may hold the supervisor up for a second in all, counting the whole wait of the line that the signal came in. Every later line is dropped, and counts as lost. The runtime gives up on any one line 5 s after it began to wait, so a signal is obeyed within 5 s, or up to 6 if the log's longest wait only begins after it.
+- The warning of a lost log is a reply like any other, so it follows those that are still unread. If the log recovers before a signal, its next line says how many were lost.
 - The message of a run that can't start isn't a line of the log. If it's lost there's no warning, and the exit code is still 2.
 - A hold-up of the supervisor's own, by its log or by Ctrl-Z, counts as at most one heartbeat against a driver or a shutdown. It doesn't wait for less than 5 ms at a time, so with a shorter heartbeat than that, both get longer than their usual time.
 - A driver is restarted half a second after it exits, however often it fails, unless its pump is parked and confirmed stopped. A run whose input has ended keeps waiting for it.

@@ -20,6 +20,8 @@ The log goes to standard error as lines of JSON, with every command, acknowledge
 
 If a line of the log can't be written whole, as on a full disk or a closed pipe, dosing goes on and each later line is still tried. `warning: the log can't be written` is printed on standard output at once, and only once in a run, and the run won't exit with 0.
 
+A log that's read slowly slows the run down, and loses nothing. But after a signal it gets only about a second more, so that the pumps are stopped promptly, and the lines that it can't take by then count as lost.
+
 Without `< /dev/null` it keeps running, and you can type:
 
 | Line | What it does |
@@ -113,11 +115,11 @@ The rest is:
 - the loop that ties those steps together: passing each driver's output and exit, and each typed byte, to the right step, telling the watchdog of acknowledgements, heartbeats and the time, waking when something is due, restarting, and shutting down
 - the plan's JSON, the protocol's lines, the drivers and the simulated pumps
 - what the log's entries say, and that it has the kills at shutdown, a driver's line that's too long, and the lines after it
-- the warning of a lost log, and that the doses are the same without the log
+- the warning of a lost log, that the doses are the same without the log, and that a slow one doesn't hold up a signal
 - the replies to typed lines, that a correct line is accepted, and that an accepted `target`, `flush` or `quit` takes effect
 - that a command which was chosen before `park` is written to its driver before the `ok`, and that a run's end doesn't wait for a parked pump's target
 - the rest of the printed table, including its doses and `waiting for a flush`, and that replies are all written without holding up the loop
 
-src/faults.tests runs the whole program with hung and killed drivers, changing targets, crashes and failing disks. With fake pumps, it checks at every simulated step that the header isn't mixed, and afterward that each start followed the other feed's stop acknowledgement. Three of its tests check that the reported doses are what the pumps really gave, and another tries what an earlier run may have left. Three more watch what's left in the pipe, through lost calls, hung drivers and crashes, and from one run to the next. Two park pumps while calls are lost and drivers hang. Its simulations without a flush pump try most of their single faults, and the two with one try about a quarter of theirs. src/flush_model.tests compares each command, trace and typed flush with a model's, while pumps are lost and parked. src/held_up.tests stalls the log at each line of a run, and leaves the output unread. src/lost_log.tests loses each line of the log in turn. The scripts in test/ use real processes and signals, a log and an output that nobody reads, a log that's cut short at each of its lines, a typed line of 300 MB, and skids of 100 pumps, with and without flush pumps, and with half of them parked.
+src/faults.tests runs the whole program with hung and killed drivers, changing targets, crashes and failing disks. With fake pumps, it checks at every simulated step that the header isn't mixed, and afterward that each start followed the other feed's stop acknowledgement. Three of its tests check that the reported doses are what the pumps really gave, and another tries what an earlier run may have left. Three more watch what's left in the pipe, through lost calls, hung drivers and crashes, and from one run to the next. Two park pumps while calls are lost and drivers hang. Its simulations without a flush pump try most of their single faults, and the two with one try about a quarter of theirs. src/flush_model.tests compares each command, trace and typed flush with a model's, while pumps are lost and parked. src/held_up.tests stalls the log at each line of a run, and leaves the output unread. src/lost_log.tests loses each line of the log in turn. src/slow_log.tests sends signals with a log of any speed. The scripts in test/ use real processes and signals, a log and an output that nobody reads, a log that's read slowly, a log that's cut short at each of its lines, a typed line of 300 MB, and skids of 100 pumps, with and without flush pumps, and with half of them parked.
 
 NOTES.md has the finer rules.

@@ -2,6 +2,7 @@
 import exec
 import logging
 import runtime
+import ./log_time { LogTime }
 import ./output { Replies }
 import ./protocol { Ack, Command }
 import ./pump { Pump }
@@ -22,7 +23,7 @@ RuntimeCount is LostLines {
   }
 }
 
-pub fn has_lost_lines() -> Bool { LostLines.count() != 0 }
+pub fn has_lost_lines() -> Bool { LostLines.count() != 0 or LogTime.has_dropped_lines() }
 
 pub fn command(pump: Pump, sent: Command) {
   write(:info, "command", pump, [("command", "{sent.name}")])
@@ -104,6 +105,11 @@ fn log(
   fields: [(LogLine, LogLine)] = [],
   numbers: [(LogLine, Int)] = [],
 ) {
-  logging.log(level, event, fields, numbers)
+  if LogTime.admit_line() {
+    began = Clock.monotonic()
+    logging.log(level, event, fields, numbers)
+    log_time.note_line(Clock.monotonic() - began)
+  }
+
   if has_lost_lines() { Replies.warn_of_lost_log() }
 }

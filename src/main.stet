@@ -6,10 +6,12 @@ import io
 import logging
 import sockets
 import tasks
+import unix
 import ./console
 import ./device { Device }
 import ./driver
 import ./journal
+import ./log_time { Allowance, LogTime }
 import ./output { Replies }
 import ./plan
 import ./skid { Skid }
@@ -49,6 +51,8 @@ DriverOptions is cli.Cli { heartbeat as "--heartbeat TIME" }
 // The runtime's own exit code for output that couldn't be written. A lost log shares it.
 const output_lost: u8 = 101
 
+const stop_signals: List<unix.SignalKind> = [:int, :term, :hup]
+
 fn supervise(folder: Path) -> u8 {
   claim every supervisor.run returned ended {
     result == exit_code_for(ended) or (result == output_lost and exit_code_for(ended) == 0)
@@ -61,8 +65,14 @@ fn supervise(folder: Path) -> u8 {
     after logging.log returned _ { journal.LostLines.count returned 0 }
   }
 
+  claim if result == 0 {
+    after Allowance.admit_line returned _ { Allowance.has_dropped_lines returned false }
+  }
+
   claim if result == output_lost {
-    output.write_last returned false or any journal.LostLines.count returned lost { lost != 0 }
+    output.write_last returned false
+      or Allowance.has_dropped_lines returned true
+      or any journal.LostLines.count returned lost { lost != 0 }
   }
 
   claim if supervisor.run never called { result == 2 }
@@ -91,10 +101,12 @@ fn supervise(folder: Path) -> u8 {
     return io.report(2, "skid: the pump {name} isn't in the plan, and may still be on")
   }
 
-  // The margin is for killed drivers to be gone.
+  // The margin is for the log's last lines, and for killed drivers to be gone.
   grace = supervisor.shutdown_time(wanted) + 15s
-  (exit_code, _) = sockets.until_signal([:int, :term, :hup], grace, () => {
-    with Log = logging.JsonLogger.new(), Replies = output.Backlog.new() {
+  (exit_code, _) = sockets.until_signal(stop_signals, grace, () => {
+    with Log = logging.JsonLogger.new(),
+        Replies = output.Backlog.new(),
+        LogTime = Allowance.new(stop_signals, grace) {
       (ended, _) = tasks.all(() => supervisor.run(wanted, devices), () => output.write_replies())
       is_printed = output.write_last(console.status(ended))
       code = exit_code_for(ended)
@@ -121,7 +133,7 @@ fn exit_code_for(ended: Skid) -> u8 {
 }
 
 fn drive(folder: Path, heartbeat: Duration) -> u8 {
-  (exit_code, _) = sockets.until_signal([:int, :term, :hup], 5s, () => {
+  (exit_code, _) = sockets.until_signal(stop_signals, 5s, () => {
     drive_device(folder, heartbeat) catch e { return io.report(1, "skid driver: {e}") }
     0
   })
