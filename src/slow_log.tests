@@ -1,4 +1,5 @@
 // These tests have the supervisor's log read all the time, but slowly.
+import net { Net }
 import sim
 import server/scenarios { becomes_true, start_command, wait }
 import ./main
@@ -91,4 +92,94 @@ test "a log that keeps up loses nothing after a signal, however long the shutdow
     expect events_of("acid", skid.stderr()).last_items(6).join(", ")
       == "kill, exit, restart, command stop, ack stop, kill"
   })
+}
+
+// A real wait reads only a few dozen pipes, in the order that they became ready, where a simulated
+// one reads them all. This lets only so many be read at one instant.
+type Turns {
+  batch_size: Int,
+  ready: List<net.ConnKey> = [],
+  batch: List<net.ConnKey> = [],
+  batch_at: MonotonicTime? = none,
+}
+
+fn Turns.may_read(edit self, pipe: net.ConnKey, now: MonotonicTime) -> Bool {
+  if @batch_at != now { @batch.clear() }
+  @batch_at = now
+  if not @batch.has(pipe) { @ready.push_unique(pipe) }
+  while @batch.size < @batch_size and not @ready.is_empty() { @batch.push(@ready.remove(0)) }
+  @batch.has(pipe)
+}
+
+shared port Batches = Turns { may_read }
+
+data BatchedPipes {}
+
+BatchedPipes is Net {
+  forward listen, listen_as, accept, connect, connect_public, read, write, write_pieces, write_some
+  forward write_counted, peek, wait_for_any, wait_for_close, bytes_written, unacked_bytes, peer_key
+  forward cancel_on_close, shutdown, cancel_holder, close, reset_on_close, is_open, keep_open
+  forward attach_to_task
+
+  fn read_some(self, pipe: net.Conn, edit into: List<u8>, max_bytes: Int) -> Net.read_some {
+    if Net.peek(pipe) is :has_input and not Batches.may_read(pipe.id().key(), Clock.monotonic()) {
+      return :ok(0)
+    }
+
+    Net.read_some(pipe, edit into, max_bytes)
+  }
+}
+
+const crowd = 12
+
+// So many pumps, named p0 and up, with two strokes each to make.
+fn crowded_plan() -> Text {
+  details = `"chemical": "c", "header": "h", "stroke_ul": 1, "stroke_ms": 100, "target_ul": 2`
+  list = List.filled_by(crowd, number => "\{\"name\": \"p{number}\", {details}\}").join(", ")
+  `{"headers": ["h"], "chemicals": ["c"], "incompatible": [], "pumps": [` + list + "]}"
+}
+
+type BatchSize = Int where 1 <= it <= 4
+type SlowLineMs = Int where 0 <= it <= 1000
+type LineCount = Int where 0 <= it <= 100
+type Ending = finish | quit
+
+test "however slow the log is, and however few drivers a wait reads, just the hung one is replaced" (
+  line_ms: SlowLineMs,
+  batch_size: BatchSize,
+  lines_before: LineCount,
+  has_hang: Bool,
+  ending: Ending,
+) {
+  set_time_limit(120s)
+  with Batches = Turns { batch_size } {
+    scenarios.run(
+      () => {
+        with Log = PacedLog {}, Net = BatchedPipes {} { main.main() }
+      },
+      autostart: false,
+      files: [("plant/skid.json", crowded_plan().bytes)],
+      other_programs: _ => main.main(),
+      () => {
+        Pace.set(Duration.from_ms(line_ms))
+        skid = start_command("run plant")
+
+        // This is after the launches, and before the run has done all that it has to.
+        while skid.stderr().count("\n") < crowd + lines_before { wait(Pace.get() + 5ms) }
+        if has_hang { driver_of("p7", skid).signal(:stop) }
+        if ending is :quit { skid.type_text("quit\n") }
+        skid.close_input()
+        exit_code = skid.wait_for_exit(1h)
+
+        devices = List.filled_by(crowd, number => device("p{number}"))
+        expect devices.all(state => state.starts_with("off"))
+        expect exit_code == if devices.all(state => state == "off 2") { 0 } else { 1 }
+        expect ending is :quit or exit_code == 0
+
+        // An idle pump needs no driver to end the run, so the hung one may be left until then.
+        blamed = events(skid.stderr()).filter(event => event.ends_with("exit"))
+        expect blamed.is_empty() or (has_hang and blamed == ["p7 exit"])
+      },
+    )
+  }
 }
