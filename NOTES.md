@@ -19,6 +19,7 @@ None.
 13. Once `park` has been answered with `ok`, that pump is never told to start or stroke again in that run.
 14. Parking a pump changes no other pump's target, and takes no stroke off any pump's total.
 15. However slowly the log is read, one signal stops every pump whose driver answers.
+16. A slow log alone never gets a driver killed.
 
 ## Other rules
 - A file with a switch and a stroke counter stands for each pump. It stays switched on if its driver dies, and a fresh driver can read its counter. A real pump needs such a counter too, or a stroke that's cut off by a restart could be repeated.
@@ -46,6 +47,7 @@ None.
 - The warning of a lost log is a reply like any other, so it follows those that are still unread. If the log recovers before a signal, its next line says how many were lost.
 - The message of a run that can't start isn't a line of the log. If it's lost there's no warning, and the exit code is still 2.
 - A hold-up of the supervisor's own, by its log or by Ctrl-Z, counts as at most one heartbeat against a driver or a shutdown. It doesn't wait for less than 5 ms at a time, so with a shorter heartbeat than that, both get longer than their usual time.
+- After such a hold-up, a driver that looks hung isn't killed until all that the drivers have sent has been read and logged. So a slow log delays the kill of one that really is, by many seconds on a large skid.
 - A driver is restarted half a second after it exits, however often it fails, unless its pump is parked and confirmed stopped. A run whose input has ended keeps waiting for it.
 - A shutdown waits up to twelve heartbeats and a second for every pump to be confirmed stopped, and still replaces hung drivers meanwhile. A second Ctrl-C ends it at once.
 - Replies that nobody reads are kept, and don't hold up the skid. Past a mebibyte of them, typed lines wait too, even `quit`. At its end a run waits for them and its table to be read, but for only two seconds after a signal.

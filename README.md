@@ -20,7 +20,7 @@ The log goes to standard error as lines of JSON, with every command, acknowledge
 
 If a line of the log can't be written whole, as on a full disk or a closed pipe, dosing goes on and each later line is still tried. `warning: the log can't be written` is printed on standard output at once, and only once in a run, and the run won't exit with 0.
 
-A log that's read slowly slows the run down, and loses nothing. But after a signal it gets only about a second more, so that the pumps are stopped promptly, and the lines that it can't take by then count as lost.
+A log that's read slowly slows the run down, but loses nothing and gets no driver killed. But after a signal it gets only about a second more, so that the pumps are stopped promptly, and the lines that it can't take by then count as lost.
 
 Without `< /dev/null` it keeps running, and you can type:
 
@@ -96,7 +96,7 @@ Of the steps of the loop (src/supervisor.stet, src/watchdog.stet and src/stopwat
 - `parked` is never logged before the pump is both parked and confirmed stopped, and from then on its driver's exit brings no restart. That the driver is then killed, and `parked` logged, is only tested.
 - A driver counts as hung if, and only if, it has gone four intervals without a heartbeat, or without acknowledging its command. Each round of the loop kills the hung drivers before it sends any command.
 - Every command starts its driver's time to answer, which runs from when that round's commands have all been logged.
-- A hold-up of the supervisor's own, however long, counts against a driver as at most one interval. That the interval here and above is the plan's `heartbeat_ms`, and leaves time to catch up with the drivers, is only tested.
+- A hold-up of the supervisor's own, however long, counts against a driver as at most one interval. That the interval here and above is the plan's `heartbeat_ms`, and that the loop catches up with the drivers before it calls one hung, is only tested.
 - After an acknowledgement that reports a stroke, that pump's next isn't commanded for `stroke_ms`. Nothing shortens that wait, not even a restart.
 - The loop asks for a log entry for each command, believed acknowledgement, refused line that isn't too long, kill for a fault and start of a driver. So it does for each trace that goes, and none that stays. That the entries are written is only tested.
 
@@ -120,6 +120,6 @@ The rest is:
 - that a command which was chosen before `park` is written to its driver before the `ok`, and that a run's end doesn't wait for a parked pump's target
 - the rest of the printed table, including its doses and `waiting for a flush`, and that replies are all written without holding up the loop
 
-src/faults.tests runs the whole program with hung and killed drivers, changing targets, crashes and failing disks. With fake pumps, it checks at every simulated step that the header isn't mixed, and afterward that each start followed the other feed's stop acknowledgement. Three of its tests check that the reported doses are what the pumps really gave, and another tries what an earlier run may have left. Three more watch what's left in the pipe, through lost calls, hung drivers and crashes, and from one run to the next. Two park pumps while calls are lost and drivers hang. Its simulations without a flush pump try most of their single faults, and the two with one try about a quarter of theirs. src/flush_model.tests compares each command, trace and typed flush with a model's, while pumps are lost and parked. src/held_up.tests stalls the log at each line of a run, and leaves the output unread. src/lost_log.tests loses each line of the log in turn. src/slow_log.tests sends signals with a log of any speed. The scripts in test/ use real processes and signals, a log and an output that nobody reads, a log that's read slowly, a log that's cut short at each of its lines, a typed line of 300 MB, and skids of 100 pumps, with and without flush pumps, and with half of them parked.
+src/faults.tests runs the whole program with hung and killed drivers, changing targets, crashes and failing disks. With fake pumps, it checks at every simulated step that the header isn't mixed, and afterward that each start followed the other feed's stop acknowledgement. Three of its tests check that the reported doses are what the pumps really gave, and another tries what an earlier run may have left. Three more watch what's left in the pipe, through lost calls, hung drivers and crashes, and from one run to the next. Two park pumps while calls are lost and drivers hang. Its simulations without a flush pump try most of their single faults, and the two with one try about a quarter of theirs. src/flush_model.tests compares each command, trace and typed flush with a model's, while pumps are lost and parked. src/held_up.tests stalls the log at each line of a run, and leaves the output unread. src/lost_log.tests loses each line of the log in turn. src/slow_log.tests sends signals and hangs a driver with a log of any speed. The scripts in test/ use real processes and signals, a log and an output that nobody reads, a log that's read slowly, a log that's cut short at each of its lines, a typed line of 300 MB, and skids of 100 pumps, with and without flush pumps, and with half of them parked. slow/slow_log_run.sh, which is run by hand, has 500 pumps log at a serial line's speed.
 
 NOTES.md has the finer rules.

@@ -1,6 +1,7 @@
 // How long the log may hold up the supervisor. That's for as long as it needs, until a signal. The
 // runtime then limits only the wait for each line, so a slow reader could still take minutes.
 import sockets { Signals }
+import tasks
 import unix
 
 // This is for all the lines after a signal, and the one that was being written when it came.
@@ -39,5 +40,5 @@ fn Allowance.admit_line(edit self) -> Bool {
 pub fn note_line(time: Duration) {
   if time < shortest_hold_up { return }
   level = LogTime.signal_level() else return
-  if Signals.received(level, 0) is :ok(_) { LogTime.spend(time) }
+  if tasks.uncanceled(forever, () => Signals.received(level, 0)) is :ok(_) { LogTime.spend(time) }
 }

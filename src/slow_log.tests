@@ -77,6 +77,17 @@ test "however slow the log is, a signal stops every pump within 5 s, and any los
   })
 }
 
+test "the log's time runs out even if the signal has already canceled the round that's logging" {
+  with_paced_log(endless_demo(), () => {
+    skid = start_command("run plant")
+    wait(200ms)
+    Pace.set(1649ms)
+    wait(69ms)
+    skid.signal(:int)
+    expect skid.wait_for_exit(2s) == 1 and skid.stdout().starts_with(warning)
+  })
+}
+
 test "a log that keeps up loses nothing after a signal, however long the shutdown takes" {
   heartbeat_ms = each(250, 5000)
   plan = endless_demo().replace(`"pumps"`, "\"heartbeat_ms\": {heartbeat_ms}, \"pumps\"")

@@ -19,6 +19,9 @@ const restart_delay = 500ms
 // Reading the pipes takes a moment, so a shorter wait could leave heartbeats unread.
 const shortest_wait = 5ms
 
+// A round that takes this long may leave the loop behind with what the drivers have sent.
+const slow_round = 1ms
+
 // What the loop keeps for each pump.
 type Link {
   lines: streams.LineReader,
@@ -37,9 +40,10 @@ type Supervisor {
   skid: Skid,
   links: List<Link>,
   drivers: children.Children<Size>,
-  // A hold-up of this loop counts as one heartbeat, which leaves time to catch up with the drivers.
-  // That can take several waits, since one needn't read them all.
+  // A hold-up of this loop counts as one heartbeat, and no driver is judged until it's caught up.
   watch: Stopwatch,
+  // How many waits have brought nothing new since the loop may have fallen behind.
+  idle_waits: Int = 0,
   // The operator's input. It's none once that has ended, or the skid is halted.
   typed: console.LineBuffer?,
 }
@@ -177,7 +181,9 @@ fn Supervisor.act(edit self) {
   }
 
   // Commands are only written by the next wait, so a driver's time to answer starts after all this.
-  @watch.tick(Clock.monotonic())
+  ended_at = Clock.monotonic()
+  if ended_at - @watch.ticked_at >= slow_round { @idle_waits = 0 }
+  @watch.tick(ended_at)
   for at, index in asked {
     invariant every done in asked[..at] {
       done < @links.size and @links[done].dog.asked_at == @watch.elapsed
@@ -205,15 +211,7 @@ fn Supervisor.wait(edit self, longest: Duration = forever) {
   })
 
   @watch.tick(Clock.monotonic())
-  while @drivers.next() is some(event) {
-    match take event {
-      :output(index, chunk) => @receive(index, chunk)
-      :error(index, text) => journal.complaint(@skid.pumps[index], text)
-      :exited(index, result) => @note_exit(index, result.status)
-      :writable(_) => {}
-    }
-  }
-
+  if @take_news().is_empty() { @idle_waits += 1 }
   match take input {
     :ok(chunk) => @read_requests(chunk)
     :closed => {
@@ -226,6 +224,63 @@ fn Supervisor.wait(edit self, longest: Duration = forever) {
     }
     :timed_out | :canceled => {}
   }
+
+  @catch_up()
+}
+
+// What the loop hears from.
+type Source = output(pump: Size) | error(pump: Size) | exit(pump: Size)
+
+// Takes in what the last wait read, and returns where that came from.
+fn Supervisor.take_news(edit self) -> List<Source> {
+  claim identical(@watch, old @watch)
+
+  var sources = List<Source>()
+  while @drivers.next() is some(event) {
+    match take event {
+      :output(index, chunk) => {
+        sources.push(:output(index))
+        @receive(index, chunk)
+      }
+      :error(index, text) => {
+        sources.push(:error(index))
+        journal.complaint(@skid.pumps[index], text)
+      }
+      :exited(index, result) => {
+        sources.push(:exit(index))
+        @note_exit(index, result.status)
+      }
+      :writable(_) => {}
+    }
+  }
+
+  sources
+}
+
+// A wait reads only a few dozen sources, so a driver that looks hung may just be waiting its turn.
+// They're read in the order that they became ready, so once a wait brings no new one, each has had
+// its turn. It takes two such waits, since on a busy machine one can run out before it looks.
+fn Supervisor.catch_up(edit self) {
+  // The harm: the time that it takes to log the others' news counts against those still unread.
+  claim identical(@watch, old @watch)
+
+  var heard = Set<Source>()
+  while @idle_waits < 2 and @has_overdue_driver() {
+    tasks.uncanceled(shortest_wait, () => @drivers.wait())
+    heard_before = heard.size
+    heard.extend(@take_news())
+    @idle_waits = if heard.size == heard_before { @idle_waits + 1 } else { 0 }
+  }
+}
+
+fn Supervisor.has_overdue_driver(self) -> Bool {
+  for index, link in @links {
+    if @skid.pumps[index].has_driver() and link.dog.fault(@watch.elapsed) is not none {
+      return true
+    }
+  }
+
+  false
 }
 
 // An input that has ended would be ready in every round, so it's left alone from then on.
