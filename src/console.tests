@@ -206,3 +206,44 @@ test "however lines arrive, a long one is refused before its newline, and the re
     expect device("hypo") == if replies.contains("ok") { "off 1" } else { "off 0" }
   })
 }
+
+const no_newline = "error: the last line has no newline\n"
+
+// The acid has five strokes to make, and the hypochlorite two.
+fn longer_rivals() -> Text {
+  rivals.replace(": 500}", ": 1250}").replace(": 1000}", ": 800}")
+}
+
+test "a last line with no newline is refused, whatever it says" {
+  (input, replies, hypo_row) = each(
+    ("target hypo 80", no_newline, "2       800        800"),
+    ("target hypo 1200\npark acid", "ok\n" + no_newline, "3      1200       1200"),
+    ("quit", no_newline, "2       800        800"),
+    ("target hypo 1200\n   ", "ok\n", "3      1200       1200"),
+    ("target hypo 1600".pad_end(1024), no_newline, "2       800        800"),
+    ("targ", no_newline, "2       800        800"),
+  )
+  with_plant(longer_rivals(), () => {
+    run = run_command("run plant", input: input)
+    expect run.exit_code == 0 and run.stdout == replies + """
+      pump  header  chemical      strokes  dosed_ul  target_ul  state
+      acid  inlet   acid                5      1250       1250  done
+      hypo  inlet   hypochlorite        {hypo_row}  done
+
+      """
+  })
+}
+
+test "a flush with no newline isn't made" {
+  with_plant(flushed.replace(": 500}", ": 1250}"), () => {
+    run = run_command("run plant", input: "flush inlet")
+    expect run.exit_code == 0 and run.stdout == """
+      error: the last line has no newline
+      pump   header  chemical      strokes  dosed_ul  target_ul  state
+      acid   inlet   acid                5      1250       1250  done
+      hypo   inlet   hypochlorite        2       800        800  done
+      water  inlet   water               6      6000          -  standing by
+
+      """
+  })
+}
