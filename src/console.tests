@@ -247,3 +247,18 @@ test "a flush with no newline isn't made" {
       """
   })
 }
+
+test "wherever the input is cut, the run is that of its whole lines, with an error for the rest" {
+  session = "target hypo 1200\n \t\r\npark acid\r\nstatus\nquit\n"
+  input = session.first_bytes(each(0..=session.size))
+  rest = input.cut_last('\n').1 else input
+  with_plant(idle_rivals(), () => {
+    whole = run_command("run plant", input: input.trim_suffix(rest))
+    var expected = whole.stdout.lines().map(line => "{line}\n")
+
+    // The last table has three lines.
+    if not rest.is_blank() { expected.insert(expected.size - 3, no_newline) }
+    cut = run_command("run plant", input: input)
+    expect cut.stdout == expected.join("") and cut.exit_code == whole.exit_code
+  })
+}

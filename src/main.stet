@@ -25,6 +25,8 @@ claim never uses Skid.set_target except [supervisor.Supervisor.obey]
 claim never uses Skid.request_flush except [supervisor.Supervisor.obey]
 claim never uses Skid.park except [supervisor.Supervisor.obey]
 claim never uses supervisor.Supervisor.obey except [supervisor.Supervisor.read_requests]
+claim never uses supervisor.Supervisor.read_requests except [supervisor.Supervisor.wait]
+claim never uses console.LineBuffer.add except [supervisor.Supervisor.read_requests]
 claim never uses journal.parked except [supervisor.Supervisor.end_driver_if_released]
 claim never uses Skid.attach_driver except [supervisor.Supervisor.launch]
 

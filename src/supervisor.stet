@@ -205,6 +205,11 @@ fn Supervisor.wait(edit self, longest: Duration = forever) {
   // However long it's held up, no more than one step counts against the drivers.
   claim @watch.elapsed <= (old @watch).elapsed + (old @watch).longest_step
 
+  // The harm: a request is made of bytes that the operator didn't send.
+  claim before Supervisor.read_requests(_, chunk) {
+    read_input returned :ok(chunk) and Supervisor.read_requests never called
+  }
+
   has_input = @typed is not none
   (_, input) = tasks.limit_waits(max(min(@time_until_due(), longest), shortest_wait), () => {
     tasks.race(() => @drivers.wait(), () => read_input(has_input))
@@ -285,6 +290,8 @@ fn Supervisor.has_overdue_driver(self) -> Bool {
 
 // An input that has ended would be ready in every round, so it's left alone from then on.
 fn read_input(has_input: Bool) -> Stdin.read {
+  claim if result is :ok(chunk) { Stdin.read returned :ok(chunk) }
+
   if has_input and output.wait_for_room() { return Stdin.read(4096) }
   _ = tasks.sleep(forever)
   :canceled
@@ -294,6 +301,9 @@ fn Supervisor.read_requests(edit self, chunk: [u8]) {
   claim before Supervisor.obey(_, line) {
     last console.LineBuffer.add returned some(ended) and ended == line
   }
+
+  // The buffer gets these bytes in order, and no others.
+  claim before console.LineBuffer.add(_, byte) { chunk.get(console.LineBuffer.add.calls.size) == byte }
 
   for byte in chunk {
     edit buffer = @typed else return
