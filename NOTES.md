@@ -20,6 +20,7 @@ None.
 14. Parking a pump changes no other pump's target, and takes no stroke off any pump's total.
 15. However slowly the log is read, one signal stops every pump whose driver answers.
 16. A slow log alone never gets a driver killed.
+17. Only a whole typed line, with its newline, is obeyed.
 
 ## Other rules
 - A file with a switch and a stroke counter stands for each pump. It stays switched on if its driver dies, and a fresh driver can read its counter. A real pump needs such a counter too, or a stroke that's cut off by a restart could be repeated.
@@ -55,5 +56,6 @@ None.
 - A driver that loses its supervisor switches its pump off and exits. A pump has only one driver at a time.
 - A header or a chemical that isn't listed in the plan is refused, and so are an unknown field, a repeated pump and a chemical that's incompatible with itself. Names have only lower-case letters, digits, _ and -, and a pump's has at most 255 of them. A time has to be at least 1 ms.
 - A typed line that's too long is refused at its 1025th byte, without waiting for its newline. Only LF is a newline, so a CR before it counts toward the limit.
+- Input that can't be read counts as ended, so a line that it leaves unfinished is refused for having no newline. An ending is blank if it has only white space.
 - The plan, with its table, is read once. During a run, targets can change and pumps can be parked, but nothing else.
 - `stroke_ms` is a limit, and not a rate. It counts from the acknowledgement that reports a stroke. So strokes are apart by that and the time that the driver takes, and lost time isn't made up. A run's first stroke doesn't wait for an earlier run's last.

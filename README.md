@@ -32,7 +32,7 @@ Without `< /dev/null` it keeps running, and you can type:
 | `status` | Prints the table above |
 | `quit` | Stops every pump and exits, as Ctrl-C, SIGTERM and SIGHUP do |
 
-A line may have 1024 bytes, not counting its newline. A longer one gets one error, and no part of it is obeyed.
+A line may have 1024 bytes, not counting its newline. A longer one gets one error, and no part of it is obeyed. A line counts only once its newline has come, so if the input ends partway through one that isn't blank or too long, the reply is `error: the last line has no newline`, and none of it is obeyed.
 
 At the end of its input (Ctrl-D), it finishes any typed flush and the targets of the pumps that aren't parked, and exits.
 
@@ -105,7 +105,7 @@ Of the command (src/main.stet, src/plan.stet and src/console.stet):
 - A run's exit code is 0, 1 or 3 as the table above says, and always 3 if a pump is still enabled. Lost output or a lost line of the log changes no code but 0.
 - A run exits with 0 only if its last table was written, and no line of the log was counted as lost. That every lost line is counted is only tested. **An earlier reply that's lost isn't covered:** it should give 101 too, but can leave a 0 (see REVIEWS.md).
 - A run starts only if every pump that was found outside its plan is off. Finding those pumps and reading their switches is only tested.
-- A typed line is refused as too long if, and only if, it passes 1024 bytes, and then just once. No more than that is kept of it, and only a whole line within the limit is obeyed.
+- A typed line is refused as too long if, and only if, it passes 1024 bytes, and then just once. No more than that is kept of it, and only a whole line within the limit, whose newline was read from the input, is obeyed. The error for a last line with no newline is only tested.
 - In the table, a pump's state says that it's feeding, or counts as feeding, unless its stop is confirmed. It's `parked` just when the pump is parked and that stop is confirmed. A run that's stopped doesn't call a flush pump `standing by` if its typed flush is unfinished.
 
 The proofs stop in three places. They take a driver's word for what its pump did. They cover the calls that return, so they don't show that the loop gets anywhere, or never panics. And the program checks at run time, by a panic, that a pump's position is in range and that it has only one driver.

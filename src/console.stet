@@ -19,6 +19,7 @@ pub table Mistake | message: Str {
   parked_pump     | "that pump is parked"
   bad_volume      | "a target is a whole number of microlitres"
   long_line       | "a line can't be over 1024 bytes"
+  no_newline      | "the last line has no newline"
 }
 
 const max_line_bytes = 1024
@@ -68,6 +69,9 @@ pub fn LineBuffer.add(edit self, byte: u8) -> List<u8>? {
   @kept.push(byte)
   none
 }
+
+// Whether a line has begun that isn't blank, and hasn't been refused already.
+pub fn LineBuffer.is_partway(self) -> Bool { not @is_refused and @kept.words().count() > 0 }
 
 // Returns none for a blank line.
 pub fn parse(line: [u8], skid: Skid) -> Request? {

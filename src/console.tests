@@ -1,4 +1,5 @@
 import server/scenarios { run_command, start_command, wait }
+import ./main
 import ./rig { demo, device, driver_of, flushed, with_plant }
 
 const rivals: Str = embed "../test/rivals.json"
@@ -60,7 +61,7 @@ test "the operator can stop a feed, and ask for more later" {
     expect device("acid") == "off 5" and device("hypo") == "off 10"
     expect skid.exit_code() is none
 
-    skid.type_text("target acid 2000")
+    skid.type_text("target acid 2000\n")
     skid.close_input()
     expect skid.wait_for_exit(1m) == 0 and device("acid") == "off 8"
     expect skid.stdout().starts_with("ok\nok\n")
@@ -127,6 +128,7 @@ test "the status doesn't call a pump stopped while its stop is unconfirmed" {
 }
 
 const too_long = "error: a line can't be over 1024 bytes\n"
+const no_newline = "error: the last line has no newline\n"
 
 // Two pumps with nothing to dose, until a line sets a target.
 fn idle_rivals() -> Text {
@@ -139,7 +141,7 @@ test "a line may have 1024 bytes, and no part of a longer one is obeyed" {
   (input, replies, acid, hypo) = each(
     ("target acid 750".pad_end(1024) + "\n", "ok\n", "off 3", "off 0"),
     ("target acid 750".pad_end(1025) + "\ntarget hypo 900\n", too_long + "ok\n", "off 0", "off 2"),
-    ("target acid 750".pad_end(1024), "ok\n", "off 3", "off 0"),
+    ("target acid 750".pad_end(1024), no_newline + "", "off 0", "off 0"),
     ("target acid 750".pad_end(1025), too_long + "", "off 0", "off 0"),
     (
       " ".repeat(1025) + "\ntarget acid 250\n" + "target hypo 400".pad_end(2000),
@@ -201,13 +203,12 @@ test "however lines arrive, a long one is refused before its newline, and the re
       newline = "\n"
     }
 
+    skid.type_text(newline)
     skid.close_input()
     expect skid.wait_for_exit(1m) == 0 and skid.stdout().starts_with(replies + "pump ")
     expect device("hypo") == if replies.contains("ok") { "off 1" } else { "off 0" }
   })
 }
-
-const no_newline = "error: the last line has no newline\n"
 
 // The acid has five strokes to make, and the hypochlorite two.
 fn longer_rivals() -> Text {
@@ -261,4 +262,32 @@ test "wherever the input is cut, the run is that of its whole lines, with an err
     cut = run_command("run plant", input: input)
     expect cut.stdout == expected.join("") and cut.exit_code == whole.exit_code
   })
+}
+
+// An input that breaks where it would have ended.
+data BrokenInput {}
+
+BrokenInput is Stdin {
+  forward read_into, open_file, stat_file
+
+  fn read(self, max_bytes: Int) -> Stdin.read {
+    result = Stdin.read(max_bytes)
+    if result is :closed { :malformed } else { result }
+  }
+}
+
+test "a line is cut short too if the rest of the input can't be read" {
+  scenarios.run(
+    () => {
+      with Stdin = BrokenInput {} { main.main() }
+    },
+    autostart: false,
+    files: [("plant/skid.json", idle_rivals().bytes)],
+    other_programs: _ => main.main(),
+    () => {
+      run = run_command("run plant", input: "target hypo 400")
+      expect run.exit_code == 0 and run.stdout.starts_with(no_newline + "pump ")
+      expect run.stderr.contains("input can't be read") and device("hypo") == "off 0"
+    },
+  )
 }

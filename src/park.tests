@@ -143,7 +143,7 @@ test "what a parked pump has fed is flushed for a rival or a typed flush, and no
     skid = start_command("run plant")
     wait(1s)
     expect device("acid").starts_with("on")
-    skid.type_text("park acid\n{line}")
+    skid.type_text("park acid\n{line}\n")
     skid.close_input()
     expect skid.wait_for_exit(1m) == 1 and device("water") == water
   })
@@ -163,7 +163,7 @@ test "a pump that's parked with a hung or dead driver gets a fresh one, only to 
 
     // A shutdown finishes the parking too.
     (line, hypo) = each(("", "off 10"), ("quit", "off 0"))
-    skid.type_text(line)
+    skid.type_text("{line}\n")
     skid.close_input()
     expect skid.wait_for_exit(1m) == 1 and device("acid") == "off 5" and device("hypo") == hypo
     expect skid.stdout().contains(" 5000  parked\n")

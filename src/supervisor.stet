@@ -219,13 +219,10 @@ fn Supervisor.wait(edit self, longest: Duration = forever) {
   if @take_news().is_empty() { @idle_waits += 1 }
   match take input {
     :ok(chunk) => @read_requests(chunk)
-    :closed => {
-      @read_requests("\n")  // The last line needn't have its newline.
-      @typed = none
-    }
+    :closed => @end_input()
     :failed(_) | :malformed => {
       journal.console_lost()
-      @typed = none
+      @end_input()
     }
     :timed_out | :canceled => {}
   }
@@ -303,7 +300,9 @@ fn Supervisor.read_requests(edit self, chunk: [u8]) {
   }
 
   // The buffer gets these bytes in order, and no others.
-  claim before console.LineBuffer.add(_, byte) { chunk.get(console.LineBuffer.add.calls.size) == byte }
+  claim before console.LineBuffer.add(_, byte) {
+    chunk.get(console.LineBuffer.add.calls.size) == byte
+  }
 
   for byte in chunk {
     edit buffer = @typed else return
@@ -314,6 +313,10 @@ fn Supervisor.read_requests(edit self, chunk: [u8]) {
 
     if ended is some(line) { @obey(line) }
   }
+}
+
+fn Supervisor.end_input(edit self) {
+  if @typed.take() is some(buffer) and buffer.is_partway() { refuse(:no_newline) }
 }
 
 fn refuse(mistake: console.Mistake) { Replies.add("error: {mistake.message}") }
