@@ -21,6 +21,7 @@ None.
 15. However slowly the log is read, one signal stops every pump whose driver answers.
 16. A slow log alone never gets a driver killed.
 17. Only a whole typed line, with its newline, is obeyed.
+18. A run that exits with 0 has written every reply whole.
 
 ## Other rules
 - A file with a switch and a stroke counter stands for each pump. It stays switched on if its driver dies, and a fresh driver can read its counter. A real pump needs such a counter too, or a stroke that's cut off by a restart could be repeated.
@@ -53,6 +54,7 @@ None.
 - A shutdown waits up to twelve heartbeats and a second for every pump to be confirmed stopped, and still replaces hung drivers meanwhile. A second Ctrl-C ends it at once.
 - Replies that nobody reads are kept, and don't hold up the skid. Past a mebibyte of them, typed lines wait too, even `quit`. At its end a run waits for them and its table to be read, but for only two seconds after a signal.
 - A reply to the operator that finds the output closed stops the skid, as `quit` does. One that a full disk refuses is lost, and the dosing goes on.
+- A closed output and a last table that can't be written count as lost replies too. A failed write doesn't say how far it got, so if it wrote nothing, the newline after it leaves a blank line.
 - A driver that loses its supervisor switches its pump off and exits. A pump has only one driver at a time.
 - A header or a chemical that isn't listed in the plan is refused, and so are an unknown field, a repeated pump and a chemical that's incompatible with itself. Names have only lower-case letters, digits, _ and -, and a pump's has at most 255 of them. A time has to be at least 1 ms.
 - A typed line that's too long is refused at its 1025th byte, without waiting for its newline. Only LF is a newline, so a CR before it counts toward the limit.

@@ -22,6 +22,8 @@ If a line of the log can't be written whole, as on a full disk or a closed pipe,
 
 A log that's read slowly slows the run down, but loses nothing and gets no driver killed. But after a signal it gets only about a second more, so that the pumps are stopped promptly, and the lines that it can't take by then count as lost.
 
+If a reply to the operator can't be written whole, dosing goes on too. The log has `a reply was lost`, only once in a run, what's printed next begins on a new line, and the run won't exit with 0.
+
 Without `< /dev/null` it keeps running, and you can type:
 
 | Line | What it does |
@@ -38,11 +40,11 @@ At the end of its input (Ctrl-D), it finishes any typed flush and the targets of
 
 | Exit code | Meaning |
 |-|-|
-| 0 | The targets were reached, every typed flush was finished, every pump is confirmed stopped, and the log is whole |
+| 0 | The targets were reached, every typed flush was finished, every pump is confirmed stopped, and the log and the output are whole |
 | 1 | Every pump is confirmed stopped, but some are short of their targets, parked or not, or a typed flush is unfinished |
 | 2 | It couldn't start: the plan is wrong, another supervisor has this folder, or a pump that's no longer in the plan may still be on |
 | 3 | **A pump wasn't confirmed stopped, and may still be on** |
-| 101 | It would have been 0, but the output or a line of the log couldn't be written. Or the supervisor had a bug: it then prints no table, and no stop is confirmed |
+| 101 | It would have been 0, but a reply, the last table or a line of the log couldn't be written whole. Or the supervisor had a bug: it then prints no table, and no stop is confirmed |
 | 128 and up | It was killed, as by a second Ctrl-C. Its drivers then switch their pumps off, but no stop is confirmed |
 
 ## The plan
@@ -103,7 +105,7 @@ Of the steps of the loop (src/supervisor.stet, src/watchdog.stet and src/stopwat
 Of the command (src/main.stet, src/plan.stet and src/console.stet):
 - Once its JSON has been read, a plan is accepted if, and only if, it lists every header and chemical that it uses, repeats no pump, has no chemical that's incompatible with itself, and has only such flush pumps as are allowed above. A run keeps that plan's pumps and table to its end.
 - A run's exit code is 0, 1 or 3 as the table above says, and always 3 if a pump is still enabled. Lost output or a lost line of the log changes no code but 0.
-- A run exits with 0 only if its last table was written, and no line of the log was counted as lost. That every lost line is counted is only tested. **An earlier reply that's lost isn't covered:** it should give 101 too, but can leave a 0 (see REVIEWS.md).
+- A run exits with 0 only if its last table was written, and no earlier reply and no line of the log was counted as lost. Every reply whose write fails is counted. That every lost line of the log is counted is only tested.
 - A run starts only if every pump that was found outside its plan is off. Finding those pumps and reading their switches is only tested.
 - A typed line is refused as too long if, and only if, it passes 1024 bytes, and then just once. No more than that is kept of it, and only a whole line within the limit, whose newline was read from the input, is obeyed. The error for a last line with no newline is only tested.
 - In the table, a pump's state says that it's feeding, or counts as feeding, unless its stop is confirmed. It's `parked` just when the pump is parked and that stop is confirmed. A run that's stopped doesn't call a flush pump `standing by` if its typed flush is unfinished.
@@ -118,8 +120,8 @@ The rest is:
 - the warning of a lost log, that the doses are the same without the log, and that a slow one doesn't hold up a signal
 - the replies to typed lines, that a correct line is accepted, and that an accepted `target`, `flush` or `quit` takes effect
 - that a command which was chosen before `park` is written to its driver before the `ok`, and that a run's end doesn't wait for a parked pump's target
-- the rest of the printed table, including its doses and `waiting for a flush`, and that replies are all written without holding up the loop
+- the rest of the printed table, including its doses and `waiting for a flush`, that replies are all written without holding up the loop, and the log's entry and the newline after one that's lost
 
-src/faults.tests runs the whole program with hung and killed drivers, changing targets, crashes and failing disks. With fake pumps, it checks at every simulated step that the header isn't mixed, and afterward that each start followed the other feed's stop acknowledgement. Three of its tests check that the reported doses are what the pumps really gave, and another tries what an earlier run may have left. Three more watch what's left in the pipe, through lost calls, hung drivers and crashes, and from one run to the next. Two park pumps while calls are lost and drivers hang. Its simulations without a flush pump try most of their single faults, and the two with one try about a quarter of theirs. src/flush_model.tests compares each command, trace and typed flush with a model's, while pumps are lost and parked. src/held_up.tests stalls the log at each line of a run, and leaves the output unread. src/lost_log.tests loses each line of the log in turn. src/slow_log.tests sends signals and hangs a driver with a log of any speed. The scripts in test/ use real processes and signals, a log and an output that nobody reads, a log that's read slowly, a log that's cut short at each of its lines, a typed line of 300 MB, and skids of 100 pumps, with and without flush pumps, and with half of them parked. slow/slow_log_run.sh, which is run by hand, has 500 pumps log at a serial line's speed.
+src/faults.tests runs the whole program with hung and killed drivers, changing targets, crashes and failing disks. With fake pumps, it checks at every simulated step that the header isn't mixed, and afterward that each start followed the other feed's stop acknowledgement. Three of its tests check that the reported doses are what the pumps really gave, and another tries what an earlier run may have left. Three more watch what's left in the pipe, through lost calls, hung drivers and crashes, and from one run to the next. Two park pumps while calls are lost and drivers hang. Its simulations without a flush pump try most of their single faults, and the two with one try about a quarter of theirs. src/flush_model.tests compares each command, trace and typed flush with a model's, while pumps are lost and parked. src/held_up.tests stalls the log at each line of a run, and leaves the output unread. src/lost_log.tests loses each line of the log in turn. src/lost_reply.tests cuts replies short. src/slow_log.tests sends signals and hangs a driver with a log of any speed. The scripts in test/ use real processes and signals, a log and an output that nobody reads, a log that's read slowly, a log that's cut short at each of its lines, an output whose disk is full for a moment, a typed line of 300 MB, and skids of 100 pumps, with and without flush pumps, and with half of them parked. slow/slow_log_run.sh, which is run by hand, has 500 pumps log at a serial line's speed.
 
 NOTES.md has the finer rules.

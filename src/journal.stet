@@ -86,6 +86,8 @@ pub fn unconfirmed(pump: Pump) { write(:error, "unconfirmed", pump) }
 
 pub fn console_lost() { log(:warn, "the operator's input can't be read") }
 
+pub fn reply_lost() { log(:warn, "a reply was lost") }
+
 fn write(
   level: logging.Level,
   event: LogLine,

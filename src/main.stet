@@ -62,13 +62,17 @@ fn supervise(folder: Path) -> u8 {
 
   claim if result == 0 { output.write_last returned true }
 
-  // The harm: a run seems to have gone well, and its record has a gap.
-  claim if result == 0 {
-    after logging.log returned _ { journal.LostLines.count returned 0 }
+  // The harm: a run seems to have gone well, and its record has a gap. So the losses are counted
+  // after all that can log or write a reply has ended.
+  claim never uses logging.log except [supervisor.run, output.write_replies, output.write_last]
+  claim before output.write_last {
+    supervisor.run returned _ and output.write_replies returned _
   }
 
   claim if result == 0 {
-    after Allowance.admit_line returned _ { Allowance.has_dropped_lines returned false }
+    after output.write_last returned _ {
+      journal.LostLines.count returned 0 and Allowance.has_dropped_lines returned false
+    }
   }
 
   claim if result == output_lost {
