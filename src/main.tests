@@ -1,5 +1,8 @@
 // How a run begins and ends.
-import server/scenarios { CommandResult, run_command, start_command, wait, write_file }
+import file_details
+import server/scenarios {
+  CommandResult, main_host, read_file, run_command, start_command, wait, write_file,
+}
 import ./rig { demo, device, driver_of, events, with_plant }
 
 const rivals: Str = embed "../test/rivals.json"
@@ -146,6 +149,51 @@ test "a run is refused just when some unplanned pump may be on, wherever it's li
     may_be_on = leftovers.any(((_, leftover)) => leftover is :on | :damaged)
     expect run_command("run plant").exit_code == if may_be_on { 2 } else { 0 }
     expect device("acid") == if may_be_on { "on 4" } else { "off 6" }
+  })
+}
+
+// Where an unplanned pump's folder is, and what its name in pumps/ links to.
+table Place | folder: Str       | link: Path? {
+  plain     | "plant/pumps/old" | none
+  nearby    | "plant/spare"     | "../spare"
+  elsewhere | "depot/old"       | "../../depot/old"
+}
+
+table Condition | state: Str? | may_be_on: Bool {
+  unused        | none        | false
+  off           | "off 3\n"   | false
+  on            | "on 3\n"    | true
+  damaged       | "ajar\n"    | true
+  driven        | "off 3\n"   | true
+}
+
+fn link_old_pump(target: Path) {
+  write_file("plant/pumps/acid/state", "off 0\n")
+  main_host().run_function(() => {
+    file_details.make_symlink(target, "plant/pumps/old") catch e { panic("{e}") }
+  })
+}
+
+test "an unplanned pump is judged alike wherever its folder is, and is left as it was" {
+  place = each(Place.all)
+  condition = each(Condition.all)
+  with_plant(rivals, () => {
+    write_file("{place.folder}/note", "This makes the folder.\n")
+    if condition.state is some(state) { write_file("{place.folder}/state", state) }
+    if place.link is some(target) { link_old_pump(target) }
+    if condition is :driven { _ = start_command("driver {place.folder}") }
+    wait(100ms)
+
+    expect run_command("run plant").exit_code == if condition.may_be_on { 2 } else { 0 }
+    expect read_file("{place.folder}/state") == condition.state
+  })
+}
+
+test "an unplanned pump whose link leads to no folder can't be read" {
+  with_plant(rivals, () => {
+    write_file("depot/note", "off 3\n")
+    link_old_pump(each<Path>("../../depot/old", "../../depot/note", "old"))
+    expect run_command("run plant").exit_code == 2
   })
 }
 
