@@ -39,7 +39,7 @@ None.
 - An idle pump's hung driver pauses the feeds that clash with that pump, until a fresh driver has confirmed the stop, and then for a flush if the header has a flush pump. One that never comes back holds them up for good.
 - If a pump's chemical or header changes between runs, the new plan is believed. So a pump that was left on holds up only the feeds that clash with it under that plan, and leaves only that plan's trace.
 - At the start of a run every pump counts as feeding, since an earlier run may have left it on.
-- A run is refused while a pump that isn't in its plan is on, can't be read or still has a driver, since its chemical and header are unknown. Deleting its folder says that the pump is gone.
+- A run is refused while a pump that isn't in its plan is on, can't be read or still has a driver, since its chemical and header are unknown. Deleting its folder says that the pump is gone. If that's a link, the link has to be deleted, since one that leads to no folder can't be read.
 - A feed keeps its header until it reaches its target or is stopped. If two that clash could both start, the earlier one in the plan does.
 - A run's strokes are how far the pump's counter has moved since its first acknowledgement. So a stroke that a lost driver made and never reported is acknowledged by the fresh driver's stop.
 - A driver is also killed for a line that isn't in the protocol, an acknowledgement that it didn't owe, a counter that goes backward, or a stroke that doesn't move the counter. So a pump whose counter is reset can't be confirmed stopped until the next run.

@@ -50,7 +50,7 @@ At the end of its input (Ctrl-D), it finishes any typed flush and the targets of
 ## The plan
 FOLDER/skid.json lists the `headers`, the `chemicals`, the `incompatible` pairs and the `pumps`, as [the demo's](demo/skid.json) does. A pump has a `name`, a `chemical`, a `header`, a stroke volume `stroke_ul`, the least time between strokes `stroke_ms`, and optionally a `target_ul`. `heartbeat_ms` is 250 unless you set it. A driver is killed if it misses four heartbeats, or takes as long to acknowledge a command.
 
-Each simulated pump keeps its switch and its stroke counter in FOLDER/pumps/NAME/state. A pump that's there and not in the plan has to be off before a run can start, and `tmp/main driver FOLDER/pumps/NAME < /dev/null` switches it off. src/protocol.stet describes the lines that a driver speaks.
+Each simulated pump keeps its switch and its stroke counter in FOLDER/pumps/NAME/state. A pump that's there and not in the plan has to be off before a run can start, and `tmp/main driver FOLDER/pumps/NAME < /dev/null` switches it off. A pump's folder may be a link. The supervisor can't itself reach outside FOLDER, so it judges such a pump by running `tmp/main check FOLDER/pumps/NAME`, which exits with 0 if the pump is off and has no driver, and otherwise with 1. src/protocol.stet describes the lines that a driver speaks.
 
 ## Flushing
 Without a flush, a feed starts as soon as its rival's stop is confirmed, while the pipe still holds the rival. **The demo has no flush pump.** To give its inlet one, list `water` in `chemicals`, and add this pump:
@@ -122,6 +122,6 @@ The rest is:
 - that a command which was chosen before `park` is written to its driver before the `ok`, and that a run's end doesn't wait for a parked pump's target
 - the rest of the printed table, including its doses and `waiting for a flush`, that replies are all written without holding up the loop, and the log's entry and the newline after one that's lost
 
-src/faults.tests runs the whole program with hung and killed drivers, changing targets, crashes and failing disks. With fake pumps, it checks at every simulated step that the header isn't mixed, and afterward that each start followed the other feed's stop acknowledgement. Three of its tests check that the reported doses are what the pumps really gave, and another tries what an earlier run may have left. Three more watch what's left in the pipe, through lost calls, hung drivers and crashes, and from one run to the next. Two park pumps while calls are lost and drivers hang. Its simulations without a flush pump try most of their single faults, and the two with one try about a quarter of theirs. src/flush_model.tests compares each command, trace and typed flush with a model's, while pumps are lost and parked. src/held_up.tests stalls the log at each line of a run, and leaves the output unread. src/lost_log.tests loses each line of the log in turn. src/lost_reply.tests cuts replies short. src/slow_log.tests sends signals and hangs a driver with a log of any speed. The scripts in test/ use real processes and signals, a log and an output that nobody reads, a log that's read slowly, a log that's cut short at each of its lines, an output whose disk is full for a moment, a typed line of 300 MB, and skids of 100 pumps, with and without flush pumps, and with half of them parked. slow/slow_log_run.sh, which is run by hand, has 500 pumps log at a serial line's speed.
+src/faults.tests runs the whole program with hung and killed drivers, changing targets, crashes and failing disks. With fake pumps, it checks at every simulated step that the header isn't mixed, and afterward that each start followed the other feed's stop acknowledgement. Three of its tests check that the reported doses are what the pumps really gave, and another tries what an earlier run may have left. Three more watch what's left in the pipe, through lost calls, hung drivers and crashes, and from one run to the next. Two park pumps while calls are lost and drivers hang. Its simulations without a flush pump try most of their single faults, and the two with one try about a quarter of theirs. src/flush_model.tests compares each command, trace and typed flush with a model's, while pumps are lost and parked. src/held_up.tests stalls the log at each line of a run, and leaves the output unread. src/lost_log.tests loses each line of the log in turn. src/lost_reply.tests cuts replies short. src/slow_log.tests sends signals and hangs a driver with a log of any speed. The scripts in test/ use real processes and signals, a log and an output that nobody reads, a log that's read slowly, a log that's cut short at each of its lines, an output whose disk is full for a moment, a linked pump, a typed line of 300 MB, and skids of 100 pumps, with and without flush pumps, and with half of them parked. slow/slow_log_run.sh, which is run by hand, has 500 pumps log at a serial line's speed.
 
 NOTES.md has the finer rules.

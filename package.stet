@@ -3,6 +3,6 @@ stet 55 sha384:26ddffcae810c9e652173bd82c143449b901fbec22662ef3d37be99e9c436ea6b
 // All that this program may access. If its code needs more, stet check says what to add.
 limits src/main.stet
   may edit args
-  may run /proc/self/exe driver --heartbeat *
-  only src/supervisor may use programs
+  may run /proc/self/exe driver --heartbeat *, /proc/self/exe check *
+  only src/supervisor, src/device may use programs
   only src/main, src/device may use files

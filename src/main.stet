@@ -1,5 +1,6 @@
 // skid run FOLDER
 // skid driver DEVICE [--heartbeat TIME]
+// skid check DEVICE
 import children
 import cli
 import io
@@ -40,6 +41,7 @@ claim never uses children.Children.stop except [
 type Invocation =
   | run(folder: cli.File)                    // dose as FOLDER/skid.json says
   | driver(device: cli.File, DriverOptions)  // drive one pump, as the supervisor has it do
+  | check(device: cli.File)                  // exit with 0 if this pump is off and has no driver
 
 data DriverOptions {
   heartbeat: Heartbeat = 250ms,  // the time between heartbeats
@@ -157,5 +159,6 @@ fn main() -> u8 {
   match command {
     :run(folder) => supervise(folder.path())
     :driver(folder, options) => drive(folder.path(), options.heartbeat)
+    :check(folder) => if device.is_off(folder.path()) { 0 } else { 1 }
   }
 }
