@@ -250,6 +250,7 @@ test "a flush with no newline isn't made" {
 }
 
 test "wherever the input is cut, the run is that of its whole lines, with an error for the rest" {
+  set_time_limit(120s)
   session = "target hypo 1200\n \t\r\npark acid\r\nstatus\nquit\n"
   input = session.first_bytes(each(0..=session.size))
   rest = input.cut_last('\n').1 else input

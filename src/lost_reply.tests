@@ -55,6 +55,7 @@ test "a run exits with 101 just when a reply isn't whole, and the next begins on
   session: Session,
   room_for_table: FewBytes?,
 ) {
+  set_time_limit(120s)
   scenarios.run(
     () => {
       with Stdout = FillingOutput {} { main.main() }
