@@ -61,3 +61,6 @@ None.
 - Input that can't be read counts as ended, so a line that it leaves unfinished is refused for having no newline. An ending is blank if it has only white space.
 - The plan, with its table, is read once. During a run, targets can change and pumps can be parked, but nothing else.
 - `stroke_ms` is a limit, and not a rate. It counts from the acknowledgement that reports a stroke. So strokes are apart by that and the time that the driver takes, and lost time isn't made up. A run's first stroke doesn't wait for an earlier run's last.
+- A counter that jumps forward is believed, so a pump can be `done` without its dose.
+- A trace that's left after a typed flush has finished isn't flushed for that request, so exit code 0 doesn't say that the header is clean.
+- A skid.json or a pumps folder that's a link to somewhere outside FOLDER is refused.
