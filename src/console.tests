@@ -1,8 +1,7 @@
 import server/scenarios { run_command, start_command, wait }
 import ./main
-import ./rig { demo, device, driver_of, flushed, with_plant }
-
-const rivals: Str = embed "../test/rivals.json"
+import ./plans { demo, flushed, longer_rivals, rivals }
+import ./rig { device, driver_of, with_plant }
 
 with scenarios
 
@@ -88,7 +87,7 @@ test "a mistake is reported, and changes nothing" {
 
 test "a flush pump takes no target, and stands by while nothing needs it" {
   last_word = each("1000", "0", "-5", "much")
-  with_plant(flushed.replace(": 500}", ": 249}").replace(": 800}", ": 0}"), () => {
+  with_plant(flushed.with_target("acid", 249).with_target("hypo", 0), () => {
     run = run_command("run plant", input: "target water {last_word}\n")
     expect run.exit_code == 0 and run.stdout == """
       error: a flush pump has no target
@@ -131,11 +130,7 @@ const too_long = "error: a line can't be over 1024 bytes\n"
 const no_newline = "error: the last line has no newline\n"
 
 // Two pumps with nothing to dose, until a line sets a target.
-fn idle_rivals() -> Text {
-  rivals
-    .replace(`"target_ul": 500`, `"target_ul": 0`)
-    .replace(`"target_ul": 1000`, `"target_ul": 0`)
-}
+const idle_rivals = rivals.with_target("acid", 0).with_target("hypo", 0)
 
 test "a line may have 1024 bytes, and no part of a longer one is obeyed" {
   (input, replies, acid, hypo) = each(
@@ -150,7 +145,7 @@ test "a line may have 1024 bytes, and no part of a longer one is obeyed" {
       "off 0",
     ),
   )
-  with_plant(idle_rivals(), () => {
+  with_plant(idle_rivals, () => {
     run = run_command("run plant", input: input)
     expect run.exit_code == 0 and run.stdout.starts_with(replies + "pump ")
     expect device("acid") == acid and device("hypo") == hypo
@@ -187,7 +182,7 @@ test "however lines arrive, a long one is refused before its newline, and the re
   lines: PaddedLines,
   piece_size: PieceSize,
 ) {
-  with_plant(idle_rivals(), () => {
+  with_plant(idle_rivals, () => {
     skid = start_command("run plant")
     var replies = "", newline = ""
     for line in lines {
@@ -210,11 +205,6 @@ test "however lines arrive, a long one is refused before its newline, and the re
   })
 }
 
-// The acid has five strokes to make, and the hypochlorite two.
-fn longer_rivals() -> Text {
-  rivals.replace(": 500}", ": 1250}").replace(": 1000}", ": 800}")
-}
-
 test "a last line with no newline is refused, whatever it says" {
   (input, replies, hypo_row) = each(
     ("target hypo 80", no_newline, "2       800        800"),
@@ -224,7 +214,7 @@ test "a last line with no newline is refused, whatever it says" {
     ("target hypo 1600".pad_end(1024), no_newline, "2       800        800"),
     ("targ", no_newline, "2       800        800"),
   )
-  with_plant(longer_rivals(), () => {
+  with_plant(longer_rivals, () => {
     run = run_command("run plant", input: input)
     expect run.exit_code == 0 and run.stdout == replies + """
       pump  header  chemical      strokes  dosed_ul  target_ul  state
@@ -236,7 +226,7 @@ test "a last line with no newline is refused, whatever it says" {
 }
 
 test "a flush with no newline isn't made" {
-  with_plant(flushed.replace(": 500}", ": 1250}"), () => {
+  with_plant(flushed.with_target("acid", 1250), () => {
     run = run_command("run plant", input: "flush inlet")
     expect run.exit_code == 0 and run.stdout == """
       error: the last line has no newline
@@ -254,7 +244,7 @@ test "wherever the input is cut, the run is that of its whole lines, with an err
   session = "target hypo 1200\n \t\r\npark acid\r\nstatus\nquit\n"
   input = session.first_bytes(each(0..=session.size))
   rest = input.cut_last('\n').1 else input
-  with_plant(idle_rivals(), () => {
+  with_plant(idle_rivals, () => {
     whole = run_command("run plant", input: input.trim_suffix(rest))
     var expected = whole.stdout.lines().map(line => "{line}\n")
 
@@ -283,7 +273,7 @@ test "a line is cut short too if the rest of the input can't be read" {
       with Stdin = BrokenInput {} { main.main() }
     },
     autostart: false,
-    files: [("plant/skid.json", idle_rivals().bytes)],
+    files: [("plant/skid.json", idle_rivals.json().bytes)],
     other_programs: _ => main.main(),
     () => {
       run = run_command("run plant", input: "target hypo 400")

@@ -5,10 +5,8 @@ import server/scenarios { HostProcess, becomes_true, run_command, start_command,
 import ./driver
 import ./main
 import ./protocol { Command }
-import ./rig { device, driver_of, events_of, flushed, with_plant }
-
-// Two pumps that clash, with two strokes each to make.
-const rivals: Str = embed "../test/rivals.json"
+import ./plans { TestPlan, flushed, rivals }
+import ./rig { device, driver_of, events_of, with_plant }
 
 const exact_report = """
   pump  header  chemical      strokes  dosed_ul  target_ul  state
@@ -87,13 +85,13 @@ fn drive_fake_pump() -> u8 {
   0
 }
 
-fn with_fake_pumps(plan: Str, scene: fn()) {
+fn with_fake_pumps(plan: TestPlan, scene: fn()) {
   scenarios.run(
     () => {
       with Log = Transcriber {} { main.main() }
     },
     autostart: false,
-    files: [("plant/skid.json", plan.bytes)],
+    files: [("plant/skid.json", plan.json().bytes)],
     other_programs: _ => drive_fake_pump(),
     scene,
   )
@@ -312,7 +310,7 @@ test "pumps are parked while drivers hang and die, and are told to move no more"
   troubles: Troubles,
 ) {
   set_time_limit(120s)
-  with_fake_pumps(flushed.replace(": 500}", ": 3000}"), () => always(is_flushed_between, () => {
+  with_fake_pumps(flushed.with_target("acid", 3000), () => always(is_flushed_between, () => {
     skid = start_command("run plant")
     wait(20ms)
     var targets_ul = [3000, 800], moves_when_parked: [Int?; 2] = [none; 2]
@@ -360,7 +358,7 @@ test "pumps are parked while drivers hang and die, and are told to move no more"
 
 test "whichever call to a pump is lost or held up, a parked feed is stopped before its rival starts" {
   set_time_limit(120s)
-  with_fake_pumps(rivals.replace(": 500}", ": 500000}"), () => {
+  with_fake_pumps(rivals.with_target("acid", 500000), () => {
     skid = always(is_unmixed, () => {
       simulate(only: [:lost_request, :lost_reply, :slow, :outage], () => {
         started = start_command("run plant")
@@ -396,7 +394,7 @@ test "whatever an earlier run left, under any name, a feed starts just when its 
   (name, rival) = each(("acid", "hypo"), ("hypo", "acid"))
   remains = each(Remains.all)
   is_renamed = each(false, true)
-  plan = if is_renamed { rivals.replace("\"name\": \"{name}\"", `"name": "new"`) } else { rivals }
+  plan = if is_renamed { rivals.with_pump(name, pump => pump.name = "new") } else { rivals }
   with_plant(plan, () => {
     leave_pump(name, remains)
     wait(100ms)

@@ -1,6 +1,7 @@
 // Compares the skid with a slow model of the rules for flushing and parking, which works from the
 // run's history.
 import ./plan
+import ./plans { TestPlan, dosing, flushing }
 import ./protocol { Ack, Command }
 import ./skid { Skid }
 
@@ -24,20 +25,19 @@ fn may_meet(a: Str, b: Str) -> Bool {
 }
 
 fn new_skid() -> Skid {
-  pumps = Place.all.map(place => {
-    amount = match place.flush_strokes {
-      0 => `"target_ul": 10`
-      else => "\"flush_ul\": {place.flush_strokes * 10 - 9}"
-    }
-
-    "\{\"name\": \"{place.name}\", \"chemical\": \"{place.chemical}\", "
-      + "\"header\": \"{place.header}\", \"stroke_ul\": 10, \"stroke_ms\": 1, {amount}}"
+  pumps = Place.all.map(place => match place.flush_strokes {
+    0 => dosing(place.name, place.chemical, place.header, 10, 10)
+    else => flushing(place.name, place.chemical, place.header, 10, place.flush_strokes * 10 - 9)
   })
 
-  lists =
-    `"headers": ["inlet", "outlet"], "chemicals": ["acid", "hypochlorite", "ammonia", "water"]`
-  pairs = `"incompatible": [["acid", "hypochlorite"], ["hypochlorite", "ammonia"]]`
-  Skid.new(plan.parse("\{{lists}, {pairs}, \"pumps\": [{pumps.join(", ")}]}"))
+  written = TestPlan {
+    headers: ["inlet", "outlet"],
+    chemicals,
+    incompatible: [("acid", "hypochlorite"), ("hypochlorite", "ammonia")],
+    pumps,
+  }
+
+  Skid.new(plan.parse(written.json()))
 }
 
 // The skid is only asked for its pumps' phases and doses, which have their own tests.

@@ -5,16 +5,14 @@ import sim { Sim }
 import tasks
 import server/scenarios { start_command, wait }
 import ./main
+import ./plans { rivals }
 import ./rig { device, driver_of, events, fake_next_driver }
-
-const rivals: Str = embed "../test/rivals.json"
 
 with scenarios
 
 // The acid makes one stroke, and then stays on.
-fn endless_feed() -> Text {
-  rivals.replace(`"target_ul": 500`, `"target_ul": 500000`).replace(": 100,", ": 60000,")
-}
+const endless_feed =
+  rivals.with_target("acid", 500_000).with_stroke_ms("acid", 60_000).with_stroke_ms("hypo", 60_000)
 
 type StallingLog { lines_before_stall: Int }
 
@@ -41,7 +39,7 @@ test "at whichever line the log stalls, only a hung driver is killed, and a quit
       with Log = StallingLog { lines_before_stall } { main.main() }
     },
     autostart: false,
-    files: [("plant/skid.json", endless_feed().bytes)],
+    files: [("plant/skid.json", endless_feed.json().bytes)],
     other_programs: _ => main.main(),
     () => {
       fake_next_driver("hypo", Script { runnable: false })
@@ -98,7 +96,7 @@ test "at whichever line the log stalls, no start or stroke is written after the 
       }
     },
     autostart: false,
-    files: [("plant/skid.json", rivals.replace(": 1000}", ": 0}").bytes)],
+    files: [("plant/skid.json", rivals.with_target("hypo", 0).json().bytes)],
     other_programs: _ => main.main(),
     () => {
       skid = start_command("run plant")
@@ -151,7 +149,7 @@ test "the time that the log takes over a command isn't taken from its driver"
       with Log = SlowLog { commands_before_delay } { main.main() }
     },
     autostart: false,
-    files: [("plant/skid.json", rivals.bytes)],
+    files: [("plant/skid.json", rivals.json().bytes)],
     other_programs: _ => main.main(),
     () => {
       fake_next_driver("acid", Script { steps })
@@ -181,7 +179,7 @@ fn with_late_reader(scene: fn()) {
       with Stdout = LateReader { reads_from: Clock.monotonic() + 1m } { main.main() }
     },
     autostart: false,
-    files: [("plant/skid.json", endless_feed().bytes)],
+    files: [("plant/skid.json", endless_feed.json().bytes)],
     other_programs: _ => main.main(),
     scene,
   )

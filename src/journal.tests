@@ -2,7 +2,8 @@
 import exec { Script, ScriptStep }
 import json
 import server/scenarios { run_command, start_command, wait, write_file }
-import ./rig { demo, fake_next_driver, with_plant }
+import ./plans { demo }
+import ./rig { fake_next_driver, with_plant }
 
 with scenarios
 
@@ -20,7 +21,7 @@ fn entries_of(pump: Str, log: Str) -> List<Text> {
 }
 
 test "an acknowledgement is logged with the pump's counter and the run's strokes" {
-  with_plant(demo.replace("1500", "200"), () => {
+  with_plant(demo.with_target("trim", 200), () => {
     write_file("plant/pumps/trim/state", "off 40\n")
     expect entries_of("trim", run_command("run plant").stderr) == [
       "level:info msg:launch",
@@ -40,7 +41,8 @@ test "an acknowledgement is logged with the pump's counter and the run's strokes
 }
 
 test "each trace that goes is logged once, after the stroke that ends it" {
-  plan = rig.flushed.replace("2500", "1001").replace(`"water"]`, `"water", "acid"]`)
+  var plan = plans.flushed.with_pump("water", pump => pump.flush_ul = 1001)
+  plan.chemicals.push("acid")  // It's now listed twice.
   with_plant(plan, () => {
     entries = entries_of("water", run_command("run plant").stderr)
     expect entries.filter(

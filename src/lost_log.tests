@@ -3,9 +3,9 @@ import exec { Script }
 import server/scenarios { HostProcess, start_command, wait, write_file }
 import ./journal { LostLines }
 import ./main
+import ./plans { rivals }
 import ./rig { device, driver_of, events, fake_next_driver }
 
-const rivals: Str = embed "../test/rivals.json"
 const warning = "warning: the log can't be written\n"
 
 port Outage {
@@ -52,7 +52,7 @@ fn with_lossy_log(scene: fn()) {
       with Log = LossyLog {} { main.main() }
     },
     autostart: false,
-    files: [("plant/skid.json", rivals.bytes)],
+    files: [("plant/skid.json", rivals.json().bytes)],
     other_programs: _ => main.main(),
     scene,
   )

@@ -1,9 +1,8 @@
 // These tests give the supervisor's output a disk that fills up.
 import server/scenarios { start_command, wait }
 import ./main
+import ./plans { rivals }
 import ./rig { device, events }
-
-const rivals: Str = embed "../test/rivals.json"
 
 type FreeSpace { bytes: Size? = none }
 
@@ -61,7 +60,7 @@ test "a run exits with 101 just when a reply isn't whole, and the next begins on
       with Stdout = FillingOutput {} { main.main() }
     },
     autostart: false,
-    files: [("plant/skid.json", rivals.bytes)],
+    files: [("plant/skid.json", rivals.json().bytes)],
     other_programs: _ => main.main(),
     () => {
       skid = start_command("run plant")

@@ -3,9 +3,8 @@ import file_details
 import server/scenarios {
   CommandResult, main_host, read_file, run_command, start_command, wait, write_file,
 }
-import ./rig { demo, device, driver_of, events, with_plant }
-
-const rivals: Str = embed "../test/rivals.json"
+import ./plans { TestPlan, demo, rivals }
+import ./rig { device, driver_of, events, with_plant }
 
 with scenarios
 
@@ -66,7 +65,7 @@ test "if the supervisor is killed, its drivers switch the pumps off" {
 }
 
 test "a skid with no pumps has nothing to do" {
-  with_plant(`{"headers": [], "chemicals": [], "incompatible": [], "pumps": []}`, () => {
+  with_plant(TestPlan { headers: [], chemicals: [] }, () => {
     expect run_command("run plant").exit_code == 0
   })
 }
@@ -198,7 +197,7 @@ test "an unplanned pump whose link leads to no folder can't be read" {
 }
 
 test "a pump that was left on may come back on another header" {
-  with_plant(demo.replace(`"acid", "header": "inlet"`, `"acid", "header": "outlet"`), () => {
+  with_plant(demo.with_pump("acid", pump => pump.header = "outlet"), () => {
     write_file("plant/pumps/acid/state", "on 7\n")
     run = run_command("run plant")
     expect run.exit_code == 0 and run.stdout.lines()[1].starts_with("acid  outlet  acid ")

@@ -1,19 +1,13 @@
 // These tests run the whole program, and park its pumps.
 import exec { Script, ScriptStep }
 import server/scenarios { HostProcess, run_command, start_command, wait, write_file }
-import ./rig { demo, device, driver_of, events_of, fake_next_driver, flushed, with_plant }
-
-const rivals: Str = embed "../test/rivals.json"
+import ./plans { demo, flushed, longer_rivals, rivals }
+import ./rig { device, driver_of, events_of, fake_next_driver, with_plant }
 
 with scenarios
 
-// The acid has five strokes to make, and the hypochlorite two.
-fn longer_rivals() -> Text {
-  rivals.replace(": 500}", ": 1250}").replace(": 1000}", ": 800}")
-}
-
 test "a run doesn't wait for a parked pump, and the next run uses it as usual" {
-  with_plant(longer_rivals(), () => {
+  with_plant(longer_rivals, () => {
     run = run_command("run plant", input: "park hypo\n")
     expect run.exit_code == 1 and run.stdout == """
       ok
@@ -35,7 +29,7 @@ test "a run doesn't wait for a parked pump, and the next run uses it as usual" {
 
 test "a parked pump is short only if a whole stroke would have fitted in its target" {
   (target_ul, exit_code) = each((399, 0), (400, 1))
-  with_plant(longer_rivals(), () => {
+  with_plant(longer_rivals, () => {
     run = run_command("run plant", input: "target hypo {target_ul}\npark hypo\n")
     expect run.exit_code == exit_code and run.stdout == """
       ok
@@ -79,7 +73,7 @@ test "a parked pump holds up no other pump, and no typed flush" {
 }
 
 test "only a dosing pump can be parked, and it then takes no target" {
-  with_plant(flushed.replace(": 800}", ": 0}"), () => {
+  with_plant(flushed.with_target("hypo", 0), () => {
     input = "park water\npark inlet\npark\npark hypo\ntarget hypo 800\ntarget hypo lots\n"
     run = run_command("run plant", input: input)
     expect run.exit_code == 0 and run.stdout == """
@@ -127,7 +121,7 @@ test "a pump that's parked in its feed is left off and free, while the others do
 }
 
 test "parking an idle pump doesn't pause its rival, or leave a trace" {
-  with_plant(flushed.replace(": 500}", ": 5000}"), () => {
+  with_plant(flushed.with_target("acid", 5000), () => {
     skid = start_command("run plant")
     wait(1s)
     skid.type_text("park hypo\n")
@@ -139,7 +133,7 @@ test "parking an idle pump doesn't pause its rival, or leave a trace" {
 
 test "what a parked pump has fed is flushed for a rival or a typed flush, and not otherwise" {
   (line, water) = each(("", "off 6"), ("park hypo", "off 3"), ("park hypo\nflush inlet", "off 6"))
-  with_plant(flushed.replace(": 500}", ": 5000}"), () => {
+  with_plant(flushed.with_target("acid", 5000), () => {
     skid = start_command("run plant")
     wait(1s)
     expect device("acid").starts_with("on")

@@ -3,20 +3,16 @@ import exec { Script }
 import json
 import server/scenarios { HostProcess, process_with_pid, read_file }
 import ./main
+import ./plans { TestPlan }
 
 with scenarios
 
-pub const demo: Str = embed "../demo/skid.json"
-
-// Two pumps that clash, with two strokes each to make, and a flush pump whose flush is three.
-pub const flushed: Str = embed "../test/flushed.json"
-
 // Runs the scene on a machine whose folder plant/ has this plan.
-pub fn with_plant(plan: Str, scene: fn()) {
+pub fn with_plant(plan: TestPlan, scene: fn()) {
   scenarios.run(
     main.main,
     autostart: false,
-    files: [("plant/skid.json", plan.bytes)],
+    files: [("plant/skid.json", plan.json().bytes)],
     other_programs: _ => main.main(),
     scene,
   )

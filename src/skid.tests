@@ -1,5 +1,4 @@
-const demo: Str = embed "../demo/skid.json"
-const flushed: Str = embed "../test/flushed.json"
+import ./plans { demo, flushed }
 
 // The demo's pumps. Only acid and hypo clash, since trim is on another header.
 const acid = 0
@@ -20,13 +19,13 @@ fn Skid.confirm_stop(edit self, index: Size) {
 }
 
 fn stopped_skid() -> Skid {
-  var skid = Skid.new(plan.parse(demo))
+  var skid = Skid.new(plan.parse(demo.json()))
   for index in 0..4 { skid.confirm_stop(index) }
   skid
 }
 
 test "a feed waits until the pumps that clash with it are first confirmed stopped" {
-  var skid = Skid.new(plan.parse(demo))
+  var skid = Skid.new(plan.parse(demo.json()))
   skid.confirm_stop(acid)
   expect skid.next_command(acid, true) is none
   skid.confirm_stop(hypo)
@@ -106,7 +105,7 @@ const water = 2
 
 // Both feeds are waiting for the run's first flush, and the flush pump has been started.
 fn flushing_skid() -> Skid {
-  var skid = Skid.new(plan.parse(flushed))
+  var skid = Skid.new(plan.parse(flushed.json()))
   for index in 0..3 { skid.confirm_stop(index) }
   skid.exchange(water, :start)
   skid
@@ -143,7 +142,7 @@ test "a whole flush comes before the first feed, and between two that clash" {
 
 test "a flush is the fewest whole strokes that give its volume" {
   (flush_ul, strokes) = each((1, 1), (1000, 1), (1001, 2), (Size.largest(), 72_057_594_037_928))
-  skid = Skid.new(plan.parse(flushed.replace("2500", "{flush_ul}")))
+  skid = Skid.new(plan.parse(flushed.with_pump("water", pump => pump.flush_ul = flush_ul).json()))
   expect skid.traces.map(trace => trace.flush_strokes) == [strokes, strokes, strokes]
 }
 

@@ -3,7 +3,8 @@ import net { Net }
 import sim
 import server/scenarios { becomes_true, start_command, wait }
 import ./main
-import ./rig { demo, device, driver_of, events, events_of }
+import ./plans { PumpEntry, TestPlan, demo, dosing }
+import ./rig { device, driver_of, events, events_of }
 
 const warning = "warning: the log can't be written\n"
 const pumps: List<Text> = ["acid", "hypo", "alum", "trim"]
@@ -35,15 +36,22 @@ PacedLog is Log {
 with scenarios, Pace = Reader {}
 
 // No pump of this plan gets near its target.
-fn endless_demo() -> Text { demo.replace("00}", "00000}") }
+fn endless_demo() -> TestPlan {
+  var plan = demo
+  for edit pump in plan.pumps {
+    pump.target_ul = pump.target_ul.map(target_ul => target_ul * 1000)
+  }
 
-fn with_paced_log(plan: Str, scene: fn()) {
+  plan
+}
+
+fn with_paced_log(plan: TestPlan, scene: fn()) {
   scenarios.run(
     () => {
       with Log = PacedLog {} { main.main() }
     },
     autostart: false,
-    files: [("plant/skid.json", plan.bytes)],
+    files: [("plant/skid.json", plan.json().bytes)],
     other_programs: _ => main.main(),
     scene,
   )
@@ -89,9 +97,7 @@ test "the log's time runs out even if the signal has already canceled the round 
 }
 
 test "a log that keeps up loses nothing after a signal, however long the shutdown takes" {
-  heartbeat_ms = each(250, 5000)
-  plan = endless_demo().replace(`"pumps"`, "\"heartbeat_ms\": {heartbeat_ms}, \"pumps\"")
-  with_paced_log(plan, () => {
+  with_paced_log(endless_demo().with_heartbeat(each(250ms, 5s)), () => {
     // The time that it took before the signal isn't held against it.
     Pace.set(20ms)
     skid = start_command("run plant")
@@ -144,10 +150,15 @@ BatchedPipes is Net {
 const crowd = 12
 
 // So many pumps, named p0 and up, with two strokes each to make.
-fn crowded_plan() -> Text {
-  details = `"chemical": "c", "header": "h", "stroke_ul": 1, "stroke_ms": 100, "target_ul": 2`
-  list = List.filled_by(crowd, number => "\{\"name\": \"p{number}\", {details}\}").join(", ")
-  `{"headers": ["h"], "chemicals": ["c"], "incompatible": [], "pumps": [` + list + "]}"
+fn crowded_plan() -> TestPlan {
+  TestPlan {
+    headers: ["h"],
+    chemicals: ["c"],
+    pumps: List.filled_by(crowd, number => PumpEntry {
+      ..dosing("p{number}", "c", "h", 1, 2),
+      stroke_ms: 100,
+    }),
+  }
 }
 
 type BatchSize = Int where 1 <= it <= 4
@@ -169,7 +180,7 @@ test "however slow the log is, and however few drivers a wait reads, just the hu
         with Log = PacedLog {}, Net = BatchedPipes {} { main.main() }
       },
       autostart: false,
-      files: [("plant/skid.json", crowded_plan().bytes)],
+      files: [("plant/skid.json", crowded_plan().json().bytes)],
       other_programs: _ => main.main(),
       () => {
         Pace.set(Duration.from_ms(line_ms))

@@ -1,8 +1,7 @@
 import exec { Script, ScriptStep }
 import server/scenarios { CommandResult, run_command, start_command, wait, write_file }
-import ./rig { demo, device, driver_of, events, events_of, fake_next_driver, with_plant }
-
-const rivals: Str = embed "../test/rivals.json"
+import ./plans { demo, rivals }
+import ./rig { device, driver_of, events, events_of, fake_next_driver, with_plant }
 
 with scenarios
 
@@ -15,7 +14,7 @@ test "every pump doses the whole strokes that fit its target, and is left off" {
 }
 
 test "the log has every command and acknowledgement" {
-  with_plant(demo.replace("1500", "200"), () => {
+  with_plant(demo.with_target("trim", 200), () => {
     expect events_of("trim", run_command("run plant").stderr).join(", ")
       == "launch, command stop, ack stop, command start, ack start, command stroke, ack stroke, "
         + "command stroke, ack stroke, command stop, ack stop, kill"
@@ -148,7 +147,7 @@ test "drivers aren't blamed for a pause of the supervisor's" {
 }
 
 test "a bad plan starts nothing" {
-  with_plant(demo.replace(`"header": "outlet"`, `"header": "out"`), () => {
+  with_plant(demo.with_pump("trim", pump => pump.header = "out"), () => {
     expect run_command("run plant") == CommandResult {
       exit_code: 2,
       stderr: "skid: skid.json: \"out\" isn't listed in headers\n",
@@ -207,7 +206,7 @@ fn wait_for_stroke(pump: Str, counter: Int) -> MonotonicTime {
 }
 
 test "strokes keep their distance when a driver is late, hangs or dies" {
-  with_plant(demo.replace(`250, "stroke_ms": 100`, `250, "stroke_ms": 3000`), () => {
+  with_plant(demo.with_stroke_ms("acid", 3000), () => {
     skid = start_command("run plant", piped_input: "")
     first = wait_for_stroke("acid", 1)
 
@@ -251,7 +250,7 @@ test "a driver that answers but doesn't beat is killed" {
 
 test "the plan's heartbeat sets both how often a driver beats and how long it may be silent" {
   heartbeat = each(40ms, 2s)
-  with_plant(demo.replace(`"pumps"`, "\"heartbeat_ms\": {heartbeat.ms()}, \"pumps\""), () => {
+  with_plant(demo.with_heartbeat(heartbeat), () => {
     skid = start_command("run plant")
     wait(10s)
     expect not skid.stderr().contains("kill")
@@ -271,9 +270,8 @@ test "a plan is either refused or has drivers that can start" (
   heartbeat: Microseconds,
   name_size: NameSize,
 ) {
-  name = "t".repeat(name_size)
-  setting = "\"heartbeat_ms\": {F64(heartbeat) / 1000.0}, \"pumps\""
-  with_plant(demo.replace("trim", name).replace(`"pumps"`, setting), () => {
+  plan = demo.with_pump("trim", pump => pump.name = "t".repeat(name_size))
+  with_plant(plan.with_heartbeat(1us * heartbeat), () => {
     skid = start_command("run plant")
     wait(50ms)
     expect not skid.stderr().contains("complaint")

@@ -1,28 +1,12 @@
 // These tests run the whole program on headers that have flush pumps.
 import server/scenarios { run_command, start_command, wait, write_file }
-import ./rig { device, events, flushed, with_plant }
+import ./plans { PumpEntry, dosing, flushed, flushing }
+import ./rig { device, events, with_plant }
 
 with scenarios
 
-fn dosing(name: Str, chemical: Str, header: Str, stroke_ul: Int, target_ul: Int) -> Text {
-  pump_entry(name, chemical, header, stroke_ul, "\"target_ul\": {target_ul}")
-}
-
-fn flushing(name: Str, chemical: Str, header: Str, stroke_ul: Int, flush_ul: Int) -> Text {
-  pump_entry(name, chemical, header, stroke_ul, "\"flush_ul\": {flush_ul}")
-}
-
-fn pump_entry(name: Str, chemical: Str, header: Str, stroke_ul: Int, amount: Str) -> Text {
-  "\{\"name\": \"{name}\", \"chemical\": \"{chemical}\", \"header\": \"{header}\", "
-    + "\"stroke_ul\": {stroke_ul}, \"stroke_ms\": 10, {amount}}"
-}
-
-fn plan_with(pumps: [Text]) -> Text {
-  "{flushed.cut_text(`"pumps"`).0}\"pumps\": [{pumps.join(", ")}]}"
-}
-
 test "a header is flushed before each feed that clashes, and its other feeds go on as before" {
-  plan = plan_with([
+  plan = flushed.with_pumps([
     dosing("acid", "acid", "inlet", 250, 500),
     dosing("hypo", "hypochlorite", "inlet", 400, 800),
     dosing("alum", "coagulant", "inlet", 1000, 4500),
@@ -49,7 +33,7 @@ test "a header is flushed before each feed that clashes, and its other feeds go 
 }
 
 test "a run flushes out a chemical that none of its pumps has" {
-  plan = plan_with([
+  plan = flushed.with_pumps([
     dosing("hypo", "hypochlorite", "inlet", 400, 800),
     flushing("water", "water", "inlet", 1000, 4000),
   ])
@@ -67,17 +51,18 @@ test "a run flushes out a chemical that none of its pumps has" {
 }
 
 test "each header has its own flushes, and two pumps of one chemical share one" {
-  plan = plan_with([
+  var plan = flushed.with_pumps([
     dosing("acid", "acid", "inlet", 250, 500),
     dosing("hypo", "hypochlorite", "inlet", 400, 800),
     dosing("acid2", "acid", "inlet", 100, 700),
     dosing("amm", "ammonia", "inlet", 50, 100),
-    flushing("water", "water", "inlet", 1000, 2500).replace(": 10,", ": 100,"),
+    flushing("water", "water", "inlet", 1000, 2500),
     dosing("trim", "hypochlorite", "outlet", 100, 300),
     flushing("rinse", "water", "outlet", 300, 1),
   ])
-  more_pairs = `], ["ammonia", "hypochlorite"], ["acid", "ammonia"]]`
-  with_plant(plan.replace("coagulant", "ammonia").replace("]]", more_pairs), () => {
+  plan.chemicals = ["acid", "hypochlorite", "ammonia", "water"]
+  plan.incompatible.extend([("ammonia", "hypochlorite"), ("acid", "ammonia")])
+  with_plant(plan.with_stroke_ms("water", 100), () => {
     run = run_command("run plant")
     expect run.exit_code == 0 and run.stdout == """
       pump   header  chemical      strokes  dosed_ul  target_ul  state
@@ -97,9 +82,9 @@ test "a plan with an unfit flush pump is refused by that pump's name" {
   (name, unfit) = each(
     ("rinse", flushing("rinse", "water", "inlet", 300, 900)),
     ("chaser", flushing("chaser", "hypochlorite", "outlet", 300, 900)),
-    ("drip", flushing("drip", "water", "outlet", 300, 900).replace("}", `, "target_ul": 1}`)),
+    ("drip", PumpEntry { ..flushing("drip", "water", "outlet", 300, 900), target_ul: 1 }),
   )
-  with_plant(plan_with([flushing("water", "water", "inlet", 1000, 2500), unfit]), () => {
+  with_plant(flushed.with_pumps([flushing("water", "water", "inlet", 1000, 2500), unfit]), () => {
     run = run_command("run plant")
     expect run.exit_code == 2 and run.stdout == "" and run.stderr.contains(name)
   })
@@ -120,10 +105,10 @@ test "a typed flush follows the doses, and asking again adds nothing" {
   })
 }
 
-fn nothing_to_dose() -> Text { flushed.replace(": 500}", ": 0}").replace(": 800}", ": 0}") }
+const nothing_to_dose = flushed.with_target("acid", 0).with_target("hypo", 0)
 
 test "a run that's stopped before its typed flush is finished is short" {
-  with_plant(nothing_to_dose(), () => {
+  with_plant(nothing_to_dose, () => {
     run = run_command("run plant", input: "flush inlet\nquit\n")
     expect run.exit_code == 1 and run.stdout == """
       ok
@@ -137,7 +122,7 @@ test "a run that's stopped before its typed flush is finished is short" {
 }
 
 test "a signal stops a typed flush halfway" {
-  with_plant(nothing_to_dose(), () => {
+  with_plant(nothing_to_dose, () => {
     skid = start_command("run plant", piped_input: "flush inlet\n")
     wait(250ms)
     skid.signal(:term)
@@ -148,7 +133,7 @@ test "a signal stops a typed flush halfway" {
 
 test "a target that's raised during a typed flush is dosed first, and one after it isn't flushed" {
   (pause, strokes) = each((250ms, 6), (1s, 3))
-  with_plant(nothing_to_dose(), () => {
+  with_plant(nothing_to_dose, () => {
     skid = start_command("run plant")
     skid.type_text("flush inlet\n")
     wait(pause)
@@ -160,7 +145,7 @@ test "a target that's raised during a typed flush is dosed first, and one after 
 }
 
 test "a typed flush of a clean header is finished at once" {
-  with_plant(nothing_to_dose(), () => {
+  with_plant(nothing_to_dose, () => {
     skid = start_command("run plant")
     skid.type_text("flush inlet\n")
     wait(1s)
@@ -171,7 +156,7 @@ test "a typed flush of a clean header is finished at once" {
 }
 
 test "a flush that can't be asked for is refused, and changes nothing" {
-  plan = plan_with([
+  plan = flushed.with_pumps([
     dosing("acid", "acid", "inlet", 250, 249),
     dosing("hypo", "hypochlorite", "inlet", 400, 0),
     dosing("alum", "coagulant", "inlet", 1000, 2000),
