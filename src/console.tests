@@ -1,7 +1,7 @@
 import server/scenarios { run_command, start_command, wait }
 import ./main
 import ./plans { demo, flushed, longer_rivals, rivals }
-import ./rig { device, driver_of, with_plant }
+import ./rig { demo_devices, device, driver_of, with_plant }
 
 with scenarios
 
@@ -103,8 +103,7 @@ test "a flush pump takes no target, and stands by while nothing needs it" {
 test "a target is set for the pump that's named, and for no other" {
   with_plant(demo, () => {
     expect run_command("run plant", input: "target trim 399\ntarget hypo 400\n").exit_code == 0
-    expect ["acid", "hypo", "alum", "trim"].map(pump => device(pump))
-      == ["off 20", "off 1", "off 12", "off 3"]
+    expect demo_devices() == ["off 20", "off 1", "off 12", "off 3"]
   })
 }
 
@@ -268,13 +267,11 @@ BrokenInput is Stdin {
 }
 
 test "a line is cut short too if the rest of the input can't be read" {
-  scenarios.run(
-    () => {
+  with_plant(
+    idle_rivals,
+    program: () => {
       with Stdin = BrokenInput {} { main.main() }
     },
-    autostart: false,
-    files: [("plant/skid.json", idle_rivals.json().bytes)],
-    other_programs: _ => main.main(),
     () => {
       run = run_command("run plant", input: "target hypo 400")
       expect run.exit_code == 0 and run.stdout.starts_with(no_newline + "pump ")

@@ -4,16 +4,9 @@ import error
 import server/scenarios { HostProcess, becomes_true, run_command, start_command, wait, write_file }
 import ./driver
 import ./main
-import ./protocol { Command }
 import ./plans { TestPlan, flushed, rivals }
-import ./rig { device, driver_of, events_of, with_plant }
-
-const exact_report = """
-  pump  header  chemical      strokes  dosed_ul  target_ul  state
-  acid  inlet   acid                2       500        500  done
-  hypo  inlet   hypochlorite        2       800       1000  done
-
-  """
+import ./protocol { Command }
+import ./rig { device, driver_of, events_of, rivals_table, with_plant }
 
 // The pumps, in place of their files, so that a test can watch them at every step. A call that the
 // simulation loses, or whose reply it loses, leaves its driver hung before or after the pump acted.
@@ -85,16 +78,12 @@ fn drive_fake_pump() -> u8 {
   0
 }
 
+fn run_transcribed() -> u8 {
+  with Log = Transcriber {} { main.main() }
+}
+
 fn with_fake_pumps(plan: TestPlan, scene: fn()) {
-  scenarios.run(
-    () => {
-      with Log = Transcriber {} { main.main() }
-    },
-    autostart: false,
-    files: [("plant/skid.json", plan.json().bytes)],
-    other_programs: _ => drive_fake_pump(),
-    scene,
-  )
+  with_plant(plan, program: run_transcribed, drivers: drive_fake_pump, scene)
 }
 
 fn is_unmixed() -> Bool { not (Pumps.on.has("acid") and Pumps.on.has("hypo")) }
@@ -128,7 +117,7 @@ test "whichever call to a pump is lost or held up, the header never mixes and th
       simulate(only: [:lost_request, :lost_reply, :slow, :outage], () => run_command("run plant"))
     })
 
-    expect run.exit_code == 0 and run.stdout == exact_report
+    expect run.exit_code == 0 and run.stdout == rivals_table
     expect Pumps.on.is_empty() and Pumps.strokes["acid"] == 2 and Pumps.strokes["hypo"] == 2
     expect_paced()
     expect_stops_before_starts()
@@ -164,7 +153,7 @@ test "whatever happens to a device's file or its driver, the reported doses are 
     if exit_code == 101 {
       // The simulation refused the table itself.
       expect Stdout.write_unbuffered.calls.any(
-        call => call.args.data == exact_report.bytes and call.result is :failed(_)
+        call => call.args.data == rivals_table.bytes and call.result is :failed(_)
       )
       expect device("acid") == "off 2" and device("hypo") == "off 2"
       return
@@ -176,7 +165,7 @@ test "whatever happens to a device's file or its driver, the reported doses are 
       return
     }
 
-    expect exit_code == 0 and skid.stdout() == exact_report
+    expect exit_code == 0 and skid.stdout() == rivals_table
     expect device("acid") == "off 2" and device("hypo") == "off 2"
   })
 }

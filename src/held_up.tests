@@ -6,7 +6,7 @@ import tasks
 import server/scenarios { start_command, wait }
 import ./main
 import ./plans { rivals }
-import ./rig { device, driver_of, events, fake_next_driver }
+import ./rig { device, driver_of, events, fake_next_driver, with_plant }
 
 with scenarios
 
@@ -34,13 +34,11 @@ shared port Countdown = Counter { tick }
 test "at whichever line the log stalls, only a hung driver is killed, and a quit stops every pump"
     with Countdown = Counter {} {
   lines_before_stall = each(0..24)
-  scenarios.run(
-    () => {
+  with_plant(
+    endless_feed,
+    program: () => {
       with Log = StallingLog { lines_before_stall } { main.main() }
     },
-    autostart: false,
-    files: [("plant/skid.json", endless_feed.json().bytes)],
-    other_programs: _ => main.main(),
     () => {
       fake_next_driver("hypo", Script { runnable: false })
       skid = start_command("run plant")
@@ -89,15 +87,13 @@ OutputTap is Stdout {
 test "at whichever line the log stalls, no start or stroke is written after the answer to park"
     with Countdown = Counter {} {
   lines_before_stall = each(0..12)
-  scenarios.run(
-    () => {
+  with_plant(
+    rivals.with_target("hypo", 0),
+    program: () => {
       with Log = StallingLog { lines_before_stall }, Net = PipeTap {}, Stdout = OutputTap {} {
         main.main()
       }
     },
-    autostart: false,
-    files: [("plant/skid.json", rivals.with_target("hypo", 0).json().bytes)],
-    other_programs: _ => main.main(),
     () => {
       skid = start_command("run plant")
       wait(5s)
@@ -144,13 +140,11 @@ test "the time that the log takes over a command isn't taken from its driver"
   }
 
   steps.push(:read_to_end)
-  scenarios.run(
-    () => {
+  with_plant(
+    rivals,
+    program: () => {
       with Log = SlowLog { commands_before_delay } { main.main() }
     },
-    autostart: false,
-    files: [("plant/skid.json", rivals.json().bytes)],
-    other_programs: _ => main.main(),
     () => {
       fake_next_driver("acid", Script { steps })
       skid = start_command("run plant", piped_input: "")
@@ -174,13 +168,11 @@ LateReader is Stdout {
 }
 
 fn with_late_reader(scene: fn()) {
-  scenarios.run(
-    () => {
+  with_plant(
+    endless_feed,
+    program: () => {
       with Stdout = LateReader { reads_from: Clock.monotonic() + 1m } { main.main() }
     },
-    autostart: false,
-    files: [("plant/skid.json", endless_feed.json().bytes)],
-    other_programs: _ => main.main(),
     scene,
   )
 }

@@ -4,9 +4,7 @@ import server/scenarios { HostProcess, start_command, wait, write_file }
 import ./journal { LostLines }
 import ./main
 import ./plans { rivals }
-import ./rig { device, driver_of, events, fake_next_driver }
-
-const warning = "warning: the log can't be written\n"
+import ./rig { device, driver_of, events, fake_next_driver, log_warning, rivals_table, with_plant }
 
 port Outage {
   // Has the log take so many more lines, and then refuse so many.
@@ -47,13 +45,11 @@ LossyLog is Log {
 with scenarios, Outage, LostLines = Gap {}
 
 fn with_lossy_log(scene: fn()) {
-  scenarios.run(
-    () => {
+  with_plant(
+    rivals,
+    program: () => {
       with Log = LossyLog {} { main.main() }
     },
-    autostart: false,
-    files: [("plant/skid.json", rivals.json().bytes)],
-    other_programs: _ => main.main(),
     scene,
   )
 }
@@ -63,13 +59,6 @@ const for_good = 1_000_000
 // Each pump has a launch, five commands, their acknowledgements and a kill.
 const lines_in_run = 24
 
-const finished_table = """
-  pump  header  chemical      strokes  dosed_ul  target_ul  state
-  acid  inlet   acid                2       500        500  done
-  hypo  inlet   hypochlorite        2       800       1000  done
-
-  """
-
 test "whichever lines are lost, the rest are logged, the doses stand and there's one warning" {
   first = each(0..=lines_in_run)
   size = each(1, for_good)
@@ -78,7 +67,7 @@ test "whichever lines are lost, the rest are logged, the doses stand and there's
     Outage.begin(first, size)
     skid = start_command("run plant", piped_input: "")
     expect skid.wait_for_exit(1m) == if lost == 0 { 0 } else { 101 }
-    expect skid.stdout() == if lost == 0 { finished_table } else { warning + finished_table }
+    expect skid.stdout() == if lost == 0 { rivals_table } else { log_warning + rivals_table }
     expect events(skid.stderr()).size == lines_in_run - lost
     expect device("acid") == "off 2" and device("hypo") == "off 2"
   })
@@ -108,10 +97,10 @@ test "the warning comes at once, even in a shutdown that has to wait for a drive
     wait(480ms)
     expect skid.stdout() == ""
     wait(30ms)
-    expect skid.stdout() == warning and skid.exit_code() is none
+    expect skid.stdout() == log_warning and skid.exit_code() is none
 
     skid.close_input()
-    expect skid.wait_for_exit(1m) == 101 and skid.stdout() == warning + finished_table
+    expect skid.wait_for_exit(1m) == 101 and skid.stdout() == log_warning + rivals_table
   })
 }
 
@@ -124,7 +113,7 @@ test "a lost log doesn't hide a short dose, or a pump that may be on" {
     wait(100ms)
     if each(false, true) { skid.signal(:term) } else { skid.type_text("quit\n") }
     expect skid.wait_for_exit(1m) == exit_code
-    expect skid.stdout().starts_with(warning + "pump ")
+    expect skid.stdout().starts_with(log_warning + "pump ")
   })
 }
 

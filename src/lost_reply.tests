@@ -2,7 +2,7 @@
 import server/scenarios { start_command, wait }
 import ./main
 import ./plans { rivals }
-import ./rig { device, events }
+import ./rig { device, events, rivals_table, with_plant }
 
 type FreeSpace { bytes: Size? = none }
 
@@ -33,15 +33,8 @@ FillingOutput is Stdout {
 
 with scenarios, Room = FreeSpace {}
 
-const finished_table = """
-  pump  header  chemical      strokes  dosed_ul  target_ul  state
-  acid  inlet   acid                2       500        500  done
-  hypo  inlet   hypochlorite        2       800       1000  done
-
-  """
-
 table Typed | line: Str          | reply: Str {
-  status    | "status"           | finished_table
+  status    | "status"           | rivals_table
   target    | "target acid 500"  | "ok\n"
   mistake   | "target acid 8O00" | "error: a target is a whole number of microlitres\n"
 }
@@ -55,13 +48,11 @@ test "a run exits with 101 just when a reply isn't whole, and the next begins on
   room_for_table: FewBytes?,
 ) {
   set_time_limit(120s)
-  scenarios.run(
-    () => {
+  with_plant(
+    rivals,
+    program: () => {
       with Stdout = FillingOutput {} { main.main() }
     },
-    autostart: false,
-    files: [("plant/skid.json", rivals.json().bytes)],
-    other_programs: _ => main.main(),
     () => {
       skid = start_command("run plant")
       wait(2s)

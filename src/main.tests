@@ -4,11 +4,9 @@ import server/scenarios {
   CommandResult, main_host, read_file, run_command, start_command, wait, write_file,
 }
 import ./plans { TestPlan, demo, rivals }
-import ./rig { device, driver_of, events, with_plant }
+import ./rig { demo_devices, device, driver_of, events, with_plant }
 
 with scenarios
-
-fn devices() -> List<Text> { ["acid", "hypo", "alum", "trim"].map(pump => device(pump)) }
 
 test "quit or a signal stops every feed, and starts no other" {
   with_plant(demo, () => {
@@ -22,7 +20,7 @@ test "quit or a signal stops every feed, and starts no other" {
     }
 
     expect skid.wait_for_exit(100ms) == 1
-    expect devices() == ["off 5", "off 0", "off 3", "off 5"]
+    expect demo_devices() == ["off 5", "off 0", "off 3", "off 5"]
     expect skid.stdout().starts_with("pump ") and skid.stdout().count("stopped short") == 4
   })
 }
@@ -34,7 +32,7 @@ test "a shutdown replaces a hung driver to get its pump stopped" {
     driver_of("acid", skid).signal(:stop)
     skid.signal(:term)
     expect skid.wait_for_exit(3s) == 1
-    expect devices() == ["off 5", "off 0", "off 3", "off 5"]
+    expect demo_devices() == ["off 5", "off 0", "off 3", "off 5"]
   })
 }
 
@@ -43,7 +41,7 @@ test "a pump that's never confirmed stopped holds up its rivals, and is reported
     write_file("plant/pumps/acid/state", "ajar\n")
     skid = start_command("run plant")
     wait(10s)
-    expect devices() == ["ajar", "off 0", "off 12", "off 15"]
+    expect demo_devices() == ["ajar", "off 0", "off 12", "off 15"]
     expect skid.stderr().contains("the pump's state is damaged")
 
     skid.type_text("quit\n")
@@ -60,7 +58,7 @@ test "if the supervisor is killed, its drivers switch the pumps off" {
     wait(580ms)
     skid.signal(:kill)
     wait(1s)
-    expect devices() == ["off 5", "off 0", "off 3", "off 5"]
+    expect demo_devices() == ["off 5", "off 0", "off 3", "off 5"]
   })
 }
 
@@ -78,7 +76,7 @@ test "a pump that may be on is reported, even if every target was reached" {
     wait(10s)
     skid.close_input()
     wait(10s)
-    expect devices() == ["off 20", "off 10", "off 12", "ajar"] and skid.exit_code() is none
+    expect demo_devices() == ["off 20", "off 10", "off 12", "ajar"] and skid.exit_code() is none
 
     skid.signal(:term)
     expect skid.wait_for_exit(5s) == 3
@@ -201,7 +199,7 @@ test "a pump that was left on may come back on another header" {
     write_file("plant/pumps/acid/state", "on 7\n")
     run = run_command("run plant")
     expect run.exit_code == 0 and run.stdout.lines()[1].starts_with("acid  outlet  acid ")
-    expect devices() == ["off 27", "off 10", "off 12", "off 15"]
+    expect demo_devices() == ["off 27", "off 10", "off 12", "off 15"]
   })
 }
 
@@ -216,7 +214,7 @@ test "a pause of the supervisor's doesn't use up a shutdown's time" {
     wait(10s)
     skid.signal(:cont)
     expect skid.wait_for_exit(5s) == 1
-    expect devices() == ["off 5", "off 0", "off 3", "off 5"]
+    expect demo_devices() == ["off 5", "off 0", "off 3", "off 5"]
   })
 }
 
@@ -237,6 +235,6 @@ test "a run whose table is lost doesn't exit with 0" {
     skid = start_command("run plant", piped_input: "")
     skid.close_output()
     expect skid.wait_for_exit(1m) == 101
-    expect devices() == ["off 20", "off 10", "off 12", "off 15"]
+    expect demo_devices() == ["off 20", "off 10", "off 12", "off 15"]
   })
 }

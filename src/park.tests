@@ -2,7 +2,7 @@
 import exec { Script, ScriptStep }
 import server/scenarios { HostProcess, run_command, start_command, wait, write_file }
 import ./plans { demo, flushed, longer_rivals, rivals }
-import ./rig { device, driver_of, events_of, fake_next_driver, with_plant }
+import ./rig { demo_devices, device, driver_of, events_of, fake_next_driver, with_plant }
 
 with scenarios
 
@@ -113,8 +113,7 @@ test "a pump that's parked in its feed is left off and free, while the others do
     wait(10s)
     skid.close_input()
     expect skid.wait_for_exit(50ms) == 1
-    expect ["acid", "hypo", "alum", "trim"].map(pump => device(pump))
-      == ["off 5", "off 10", "off 12", "off 15"]
+    expect demo_devices() == ["off 5", "off 10", "off 12", "off 15"]
     expect events_of("acid", skid.stderr()).last_items(4).join(", ")
       == "command stop, ack stop, kill, parked"
   })

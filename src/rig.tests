@@ -7,13 +7,31 @@ import ./plans { TestPlan }
 
 with scenarios
 
-// Runs the scene on a machine whose folder plant/ has this plan.
-pub fn with_plant(plan: TestPlan, scene: fn()) {
+// What a whole run of the rivals prints.
+pub const rivals_table = """
+  pump  header  chemical      strokes  dosed_ul  target_ul  state
+  acid  inlet   acid                2       500        500  done
+  hypo  inlet   hypochlorite        2       800       1000  done
+
+  """
+
+pub const log_warning = "warning: the log can't be written\n"
+
+pub fn real_program() -> u8 { main.main() }
+
+// Runs the scene on a machine whose folder plant/ has this plan. A test can wrap the program in
+// providers of its own, or have it start other drivers than the real ones.
+pub fn with_plant(
+  plan: TestPlan,
+  program: concurrent fn() -> u8 = real_program,
+  drivers: concurrent fn() -> u8 = real_program,
+  scene: fn(),
+) {
   scenarios.run(
-    main.main,
+    program,
     autostart: false,
     files: [("plant/skid.json", plan.json().bytes)],
-    other_programs: _ => main.main(),
+    other_programs: _ => drivers(),
     scene,
   )
 }
@@ -25,6 +43,10 @@ pub fn fake_next_driver(pump: Str, script: Script) {
 
 // What the pump itself is doing, such as "on 17".
 pub fn device(pump: Str) -> Text { (read_file("plant/pumps/{pump}/state") else "off 0").trim() }
+
+pub const demo_pumps: List<Text> = ["acid", "hypo", "alum", "trim"]
+
+pub fn demo_devices() -> List<Text> { demo_pumps.map(pump => device(pump)) }
 
 // The log, with each entry as its pump, its event and any command, such as "acid ack stop".
 pub fn events(log: Str) -> List<Text> {

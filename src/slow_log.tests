@@ -4,10 +4,7 @@ import sim
 import server/scenarios { becomes_true, start_command, wait }
 import ./main
 import ./plans { PumpEntry, TestPlan, demo, dosing }
-import ./rig { device, driver_of, events, events_of }
-
-const warning = "warning: the log can't be written\n"
-const pumps: List<Text> = ["acid", "hypo", "alum", "trim"]
+import ./rig { demo_pumps, device, driver_of, events, events_of, log_warning, with_plant }
 
 // How long the log takes over each line.
 port Pace {
@@ -46,13 +43,11 @@ fn endless_demo() -> TestPlan {
 }
 
 fn with_paced_log(plan: TestPlan, scene: fn()) {
-  scenarios.run(
-    () => {
+  with_plant(
+    plan,
+    program: () => {
       with Log = PacedLog {} { main.main() }
     },
-    autostart: false,
-    files: [("plant/skid.json", plan.json().bytes)],
-    other_programs: _ => main.main(),
     scene,
   )
 }
@@ -76,12 +71,12 @@ test "however slow the log is, a signal stops every pump within 5 s, and any los
     skid.signal(each(:int, :term, :hup))
 
     expect skid.wait_for_exit(5s) == 1
-    expect pumps.all(pump => device(pump).starts_with("off"))
+    expect demo_pumps.all(pump => device(pump).starts_with("off"))
     expect skid.stdout().count("stopped short") == 4
 
     // A whole log ends with the kill of each driver.
-    is_whole = events(skid.stderr()).last_items(4) == pumps.map(pump => "{pump} kill")
-    expect skid.stdout().starts_with(if is_whole { "pump " } else { warning })
+    is_whole = events(skid.stderr()).last_items(4) == demo_pumps.map(pump => "{pump} kill")
+    expect skid.stdout().starts_with(if is_whole { "pump " } else { log_warning })
   })
 }
 
@@ -92,7 +87,7 @@ test "the log's time runs out even if the signal has already canceled the round 
     Pace.set(1649ms)
     wait(69ms)
     skid.signal(:int)
-    expect skid.wait_for_exit(2s) == 1 and skid.stdout().starts_with(warning)
+    expect skid.wait_for_exit(2s) == 1 and skid.stdout().starts_with(log_warning)
   })
 }
 
@@ -175,13 +170,11 @@ test "however slow the log is, and however few drivers a wait reads, just the hu
 ) {
   set_time_limit(120s)
   with Batches = Turns { batch_size } {
-    scenarios.run(
-      () => {
+    with_plant(
+      crowded_plan(),
+      program: () => {
         with Log = PacedLog {}, Net = BatchedPipes {} { main.main() }
       },
-      autostart: false,
-      files: [("plant/skid.json", crowded_plan().json().bytes)],
-      other_programs: _ => main.main(),
       () => {
         Pace.set(Duration.from_ms(line_ms))
         skid = start_command("run plant")

@@ -1,15 +1,16 @@
 import exec { Script, ScriptStep }
 import server/scenarios { CommandResult, run_command, start_command, wait, write_file }
 import ./plans { demo, rivals }
-import ./rig { device, driver_of, events, events_of, fake_next_driver, with_plant }
+import ./rig {
+  demo_devices, demo_pumps, device, driver_of, events, events_of, fake_next_driver, with_plant,
+}
 
 with scenarios
 
 test "every pump doses the whole strokes that fit its target, and is left off" {
   with_plant(demo, () => {
     expect run_command("run plant").exit_code == 0
-    expect ["acid", "hypo", "alum", "trim"].map(pump => device(pump))
-      == ["off 20", "off 10", "off 12", "off 15"]
+    expect demo_devices() == ["off 20", "off 10", "off 12", "off 15"]
   })
 }
 
@@ -25,8 +26,7 @@ test "compatible feeds run together, each at its own pace" {
   with_plant(demo, () => {
     _ = start_command("run plant", piped_input: "")
     wait(1280ms)  // The first strokes come after about 70 ms, and each takes 16 ms.
-    expect ["acid", "hypo", "alum", "trim"].map(pump => device(pump))
-      == ["on 11", "off 0", "on 6", "on 11"]
+    expect demo_devices() == ["on 11", "off 0", "on 6", "on 11"]
   })
 }
 
@@ -283,7 +283,7 @@ test "hung drivers are killed on time even if none is left to wake the superviso
   with_plant(demo, () => {
     skid = start_command("run plant")
     wait(10s)
-    hung = ["acid", "hypo", "alum", "trim"].map(pump => driver_of(pump, skid))
+    hung = demo_pumps.map(pump => driver_of(pump, skid))
     for driver in hung { driver.signal(:stop) }
     wait(745ms)
     expect hung.all(driver => driver.exit_code() is none)
