@@ -175,44 +175,99 @@ table Rival | stroke_ul: Int {
   hypo      | 400
 }
 
-type Volume = Int where 0 <= it <= 3000
-type Pause = Int where 0 <= it <= 1200
-type Mishap = target(Rival, Volume) | hang(Rival) | resume(Rival) | kill(Rival)
-type Mishaps = List<(Mishap, Pause)> where it.size <= 12
-
 fn strokes_of(pump: Rival) -> Int { Pumps.strokes.get(pump.name) else 0 }
 
+// How many times the log has this pump told to start or stroke.
+fn count_moves(pump: Rival, skid: HostProcess) -> Int {
+  events_of(pump.name, skid.stderr()).count(event => event is "command start" | "command stroke")
+}
+
+type AnyPump = acid | hypo | water
+type Volume = Int where 0 <= it <= 3000
+type Pause = Int where 0 <= it <= 1200
+
+// What may happen during a run. Each test draws the kinds that it can judge.
+type Mishap =
+  | target(Rival, Volume)
+  | flush
+  | park(Rival)
+  | hang(AnyPump)
+  | resume(AnyPump)
+  | kill(AnyPump)
+  | crash
+
+// What the operator has asked of one rival.
+data Orders { target_ul: Int, highest_ul: Int, moves_when_parked: Int? = none }
+
+fn start_run() -> HostProcess {
+  skid = start_command("run plant")
+  wait(20ms)
+  skid
+}
+
+// A run that's being put through mishaps. After a crash, it's the next run.
+data Ordeal { skid: HostProcess, orders: List<Orders> }
+
+// Takes the rivals' targets in the plan.
+fn Ordeal.start(targets_ul: [Int]) -> Ordeal {
+  orders = targets_ul.map(target_ul => Orders { target_ul, highest_ul: target_ul })
+  Ordeal { skid: start_run(), orders }
+}
+
+fn Ordeal.endure(edit self, mishap: Mishap, pause_ms: Int) {
+  match mishap {
+    :target(pump, volume) => {
+      @skid.type_text("target {pump.name} {volume}\n")
+      edit orders = @orders[Int(pump)]
+      if orders.moves_when_parked is none {
+        orders = Orders { target_ul: volume, highest_ul: max(orders.highest_ul, volume) }
+      }
+    }
+    :flush => @skid.type_text("flush inlet\n")
+    :park(pump) => {
+      printed = @skid.stdout()
+      @skid.type_text("park {pump.name}\n")
+      expect becomes_true(20ms, () => @skid.stdout() == printed + "ok\n")
+      edit orders = @orders[Int(pump)]
+      orders.moves_when_parked = orders.moves_when_parked else count_moves(pump, @skid)
+    }
+    :hang(pump) => driver_of(pump.name, @skid).signal(:stop)
+    :resume(pump) => driver_of(pump.name, @skid).signal(:cont)
+    :kill(pump) => driver_of(pump.name, @skid).signal(:kill)
+    :crash => {
+      for pump in AnyPump.all { driver_of(pump.name, @skid).signal(:kill) }
+      @skid.signal(:kill)
+      wait(20ms)
+      @skid = start_run()
+    }
+  }
+
+  wait(Duration.from_ms(pause_ms))
+}
+
+// The rivals have no flush pump.
+type DosingMishap = Mishap
+  where it is :target(_, _) | :hang(:acid | :hypo) | :resume(:acid | :hypo) | :kill(:acid | :hypo)
+
+type DosingMishaps = List<(DosingMishap, Pause)> where it.size <= 12
+
 test "targets change while drivers hang and die, and each pump still gives what was asked" (
-  mishaps: Mishaps,
+  mishaps: DosingMishaps,
 ) {
   set_time_limit(120s)
   with_fake_pumps(rivals, () => always(is_unmixed, () => {
-    skid = start_command("run plant")
-    wait(20ms)
-    var latest_ul = [500, 1000], highest_ul = [500, 1000]
-    for (mishap, pause_ms) in mishaps {
-      match mishap {
-        :target(pump, volume) => {
-          skid.type_text("target {pump.name} {volume}\n")
-          latest_ul[Int(pump)] = volume
-          highest_ul[Int(pump)] = max(highest_ul[Int(pump)], volume)
-        }
-        :hang(pump) => driver_of(pump.name, skid).signal(:stop)
-        :resume(pump) => driver_of(pump.name, skid).signal(:cont)
-        :kill(pump) => driver_of(pump.name, skid).signal(:kill)
-      }
-
-      wait(Duration.from_ms(pause_ms))
-    }
-
+    var ordeal = Ordeal.start([500, 1000])
+    for (mishap, pause_ms) in mishaps { ordeal.endure(mishap, pause_ms) }
+    Ordeal { skid, orders } = ordeal
     skid.close_input()
     expect skid.wait_for_exit(1m) == 0 and Pumps.on.is_empty()
     rows = skid.stdout().lines().last_items(2)
     for pump in Rival.all {
       dosed_ul = strokes_of(pump) * pump.stroke_ul
-      expect latest_ul[Int(pump)] - pump.stroke_ul < dosed_ul <= highest_ul[Int(pump)]
+      order = orders[Int(pump)]
+      expect order.target_ul - pump.stroke_ul < dosed_ul <= order.highest_ul
       expect rows[Int(pump)].words().list()[3..].join(" ")
-        == "{strokes_of(pump)} {dosed_ul} {latest_ul[Int(pump)]} done"
+        == "{strokes_of(pump)} {dosed_ul} {order.target_ul} done"
     }
 
     expect_paced()
@@ -251,35 +306,17 @@ test "whatever fails, the pipe is flushed between rivals, in that run and the ne
   }))
 }
 
-type FlushedPump = acid | hypo | water
-type Upset = target(Rival, Volume) | flush | hang(FlushedPump) | kill(FlushedPump) | crash
-type Upsets = List<(Upset, Pause)> where it.size <= 12
+type FlushingMishap = Mishap where it is not :park(_) | :resume(_)
+type FlushingMishaps = List<(FlushingMishap, Pause)> where it.size <= 12
 
 test "the pipe is flushed between rivals while targets change, drivers hang and runs crash" (
-  upsets: Upsets,
+  mishaps: FlushingMishaps,
 ) {
   set_time_limit(120s)
   with_fake_pumps(flushed, () => always(is_flushed_between, () => {
-    var skid = start_command("run plant")
-    wait(20ms)
-    for (upset, pause_ms) in upsets {
-      match upset {
-        :target(pump, volume) => skid.type_text("target {pump.name} {volume}\n")
-        :flush => skid.type_text("flush inlet\n")
-        :hang(pump) => driver_of(pump.name, skid).signal(:stop)
-        :kill(pump) => driver_of(pump.name, skid).signal(:kill)
-        :crash => {
-          for pump in FlushedPump.all { driver_of(pump.name, skid).signal(:kill) }
-          skid.signal(:kill)
-          wait(20ms)
-          skid = start_command("run plant")
-          wait(20ms)
-        }
-      }
-
-      wait(Duration.from_ms(pause_ms))
-    }
-
+    var ordeal = Ordeal.start([500, 800])
+    for (mishap, pause_ms) in mishaps { ordeal.endure(mishap, pause_ms) }
+    skid = ordeal.skid
     skid.type_text("flush inlet\n")
     skid.close_input()
     expect skid.wait_for_exit(1m) == 0 and Pumps.on.is_empty()
@@ -287,52 +324,28 @@ test "the pipe is flushed between rivals while targets change, drivers hang and 
   }))
 }
 
-// How many times the log has this pump told to start or stroke.
-fn count_moves(pump: Rival, skid: HostProcess) -> Int {
-  events_of(pump.name, skid.stderr()).count(event => event is "command start" | "command stroke")
-}
-
-type Trouble = park(Rival) | target(Rival, Volume) | flush | hang(FlushedPump) | kill(FlushedPump)
-type Troubles = List<(Trouble, Pause)> where it.size <= 10
+type ParkingMishap = Mishap where it is not :crash | :resume(_)
+type ParkingMishaps = List<(ParkingMishap, Pause)> where it.size <= 10
 
 test "pumps are parked while drivers hang and die, and are told to move no more" (
-  troubles: Troubles,
+  mishaps: ParkingMishaps,
 ) {
   set_time_limit(120s)
   with_fake_pumps(flushed.with_target("acid", 3000), () => always(is_flushed_between, () => {
-    skid = start_command("run plant")
-    wait(20ms)
-    var targets_ul = [3000, 800], moves_when_parked: [Int?; 2] = [none; 2]
-    for (trouble, pause_ms) in troubles {
-      match trouble {
-        :park(pump) => {
-          printed = skid.stdout()
-          skid.type_text("park {pump.name}\n")
-          expect becomes_true(20ms, () => skid.stdout() == printed + "ok\n")
-          moves_when_parked[Int(pump)] = moves_when_parked[Int(pump)] else count_moves(pump, skid)
-        }
-        :target(pump, volume) => {
-          skid.type_text("target {pump.name} {volume}\n")
-          if moves_when_parked[Int(pump)] is none { targets_ul[Int(pump)] = volume }
-        }
-        :flush => skid.type_text("flush inlet\n")
-        :hang(pump) => driver_of(pump.name, skid).signal(:stop)
-        :kill(pump) => driver_of(pump.name, skid).signal(:kill)
-      }
+    var ordeal = Ordeal.start([3000, 800])
 
-      // Each line is answered before the next is typed.
-      wait(Duration.from_ms(pause_ms) + 5ms)
-    }
-
+    // The extra pause has each line answered before the next is typed.
+    for (mishap, pause_ms) in mishaps { ordeal.endure(mishap, pause_ms + 5) }
+    Ordeal { skid, orders } = ordeal
     skid.close_input()
     exit_code = skid.wait_for_exit(1m)
     is_short =
-      Rival.all.any(pump => (strokes_of(pump) + 1) * pump.stroke_ul <= targets_ul[Int(pump)])
+      Rival.all.any(pump => (strokes_of(pump) + 1) * pump.stroke_ul <= orders[Int(pump)].target_ul)
     expect exit_code == (if is_short { 1 } else { 0 }) and Pumps.on.is_empty()
     rows = skid.stdout().lines().last_items(3)
     for pump in Rival.all {
       var state = "done"
-      if moves_when_parked[Int(pump)] is some(moves) {
+      if orders[Int(pump)].moves_when_parked is some(moves) {
         state = "parked"
         log = events_of(pump.name, skid.stderr())
         expect count_moves(pump, skid) == moves and log.find("parked") == log.size - 1
@@ -340,7 +353,7 @@ test "pumps are parked while drivers hang and die, and are told to move no more"
 
       strokes = strokes_of(pump)
       expect rows[Int(pump)].words().list()[3..].join(" ")
-        == "{strokes} {strokes * pump.stroke_ul} {targets_ul[Int(pump)]} {state}"
+        == "{strokes} {strokes * pump.stroke_ul} {orders[Int(pump)].target_ul} {state}"
     }
   }))
 }
