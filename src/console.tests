@@ -85,6 +85,23 @@ test "a mistake is reported, and changes nothing" {
   })
 }
 
+test "each mistake gets its reply, a blank line gets none, and extra spaces do no harm" {
+  with_plant(rivals, () => {
+    input = "target acid -5\ntarget acid 1.5\ntarget lye 500\n\n  target   hypo 1599\r\n"
+    run = run_command("run plant", input: input)
+    expect run.exit_code == 0 and run.stdout == """
+      error: a target is a whole number of microlitres
+      error: a target is a whole number of microlitres
+      error: there's no such pump
+      ok
+      pump  header  chemical      strokes  dosed_ul  target_ul  state
+      acid  inlet   acid                2       500        500  done
+      hypo  inlet   hypochlorite        3      1200       1599  done
+
+      """
+  })
+}
+
 test "a flush pump takes no target, and stands by while nothing needs it" {
   last_word = each("1000", "0", "-5", "much")
   with_plant(flushed.with_target("acid", 249).with_target("hypo", 0), () => {

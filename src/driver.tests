@@ -73,3 +73,19 @@ test "what can't be done isn't acknowledged" {
     expect damaged.exit_code == 1 and damaged.stdout == "beat\n"
   })
 }
+
+test "a pump that was left on fails its check, until a driver has come and gone" {
+  with_pump("on 7\n", () => {
+    expect run_command("check pump") == CommandResult { exit_code: 1 }
+    expect run_command("driver pump --heartbeat 60s", input: "stroke\nstroke\n")
+      == CommandResult { stdout: "beat\nack stroke 8\nack stroke 9\n" }
+    expect run_command("check pump") == CommandResult {}
+  })
+}
+
+test "a driver obeys nothing after a stroke that can't be made" {
+  with_pump("off 3\n", () => {
+    run = run_command("driver pump --heartbeat 60s", input: "start\nstroke\nstop\nstroke\nstart\n")
+    expect run.exit_code == 1 and run.stdout == "beat\nack start 3\nack stroke 4\nack stop 4\n"
+  })
+}

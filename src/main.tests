@@ -65,6 +65,18 @@ test "if the supervisor is killed, its drivers switch the pumps off" {
 test "a skid with no pumps has nothing to do" {
   with_plant(TestPlan { headers: [], chemicals: [] }, () => {
     expect run_command("run plant").exit_code == 0
+    heading = "pump  header  chemical  strokes  dosed_ul  target_ul  state\n"
+    expect run_command("run plant", input: "status\n")
+      == CommandResult { stdout: heading.repeat(2) }
+  })
+}
+
+test "a table with a misspelled chemical is refused by that name" {
+  with_plant(TestPlan { ..rivals, incompatible: [("acid", "hypochlorit")] }, () => {
+    expect run_command("run plant") == CommandResult {
+      exit_code: 2,
+      stderr: "skid: skid.json: \"hypochlorit\" isn't listed in chemicals\n",
+    }
   })
 }
 

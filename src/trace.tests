@@ -105,6 +105,28 @@ test "a typed flush follows the doses, and asking again adds nothing" {
   })
 }
 
+test "a dose of the flush pump's own chemical flushes nothing, and a chemical may be listed twice" {
+  var plan = flushed.with_pumps([
+    dosing("acid", "acid", "inlet", 250, 500),
+    PumpEntry { ..dosing("hypo", "hypochlorite", "inlet", 400, 0), target_ul: none },
+    dosing("dilution", "water", "inlet", 500, 1000),
+    flushing("water", "water", "inlet", 1000, 2500),
+  ])
+  plan.chemicals = ["acid", "hypochlorite", "water", "acid"]
+  with_plant(plan, () => {
+    run = run_command("run plant", input: "flush inlet\n")
+    expect run.exit_code == 0 and run.stdout == """
+      ok
+      pump      header  chemical      strokes  dosed_ul  target_ul  state
+      acid      inlet   acid                2       500        500  done
+      hypo      inlet   hypochlorite        0         0          0  done
+      dilution  inlet   water               2      1000       1000  done
+      water     inlet   water               6      6000          -  standing by
+
+      """
+  })
+}
+
 const nothing_to_dose = flushed.with_target("acid", 0).with_target("hypo", 0)
 
 test "a run that's stopped before its typed flush is finished is short" {
