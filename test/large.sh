@@ -2,24 +2,15 @@
 # Runs a skid far larger than a real one: 100 pumps of 5 chemicals on 10 headers, where no two
 # chemicals may meet.
 set -eu
+. "$(dirname "$0")/helpers.inc"
 
-mkdir plant
-awk 'BEGIN {
-  printf "{\"heartbeat_ms\": 2000, \"chemicals\": [\"c0\", \"c1\", \"c2\", \"c3\", \"c4\"], \"headers\": ["
-  for (h = 0; h < 10; h++) printf "%s\"h%d\"", (h ? "," : ""), h
-  printf "], \"incompatible\": ["
-  for (a = 1; a < 5; a++) for (b = 0; b < a; b++) printf "%s[\"c%d\", \"c%d\"]", (a > 1 ? "," : ""), a, b
-  printf "], \"pumps\": ["
-  for (p = 0; p < 100; p++) {
-    printf "%s{\"name\": \"p%d\", \"chemical\": \"c%d\", \"header\": \"h%d\", ", (p ? "," : ""), p, p % 5, p / 10
-    printf "\"stroke_ul\": 100, \"stroke_ms\": 20, \"target_ul\": 1000}"
-  }
-  print "]}"
-}' > plant/skid.json
+for p in $(seq 0 99); do
+  echo "p$p c$((p % 5)) h$((p / 10)) 100 20 target 1000"
+done | new_plant "c1:c0 c2:c0 c2:c1 c3:c0 c3:c1 c3:c2 c4:c0 c4:c1 c4:c2 c4:c3" 2000
 
 "$PROGRAM" run plant < /dev/null > out 2> log
-[ "$(grep -Ec ' 10 +1000 +1000  done$' out)" = 100 ] || { cat out; exit 1; }
-[ "$(cat plant/pumps/*/state | sort -u)" = "off 10" ] || { echo "a pump isn't as reported"; exit 1; }
+[ "$(grep -Ec ' 10 +1000 +1000  done$' out)" = 100 ] || fail "a wrong table: $(cat out)"
+[ "$(cat plant/pumps/*/state | sort -u)" = "off 10" ] || fail "a pump isn't as reported"
 
 # Replays the log. No pump starts while another chemical is enabled on its header.
 awk -F'"' '

@@ -2,24 +2,18 @@
 # Runs 10 headers, each with a flush pump and 9 dosing pumps of 3 chemicals, no two of which may
 # meet. Every header is then left clean.
 set -eu
+. "$(dirname "$0")/helpers.inc"
 
-mkdir plant
-awk 'BEGIN {
-  printf "{\"heartbeat_ms\": 5000, \"chemicals\": [\"c0\", \"c1\", \"c2\", \"water\"], \"headers\": ["
-  for (h = 0; h < 10; h++) printf "%s\"h%d\"", (h ? "," : ""), h
-  printf "], \"incompatible\": [[\"c0\", \"c1\"], [\"c0\", \"c2\"], [\"c1\", \"c2\"]], \"pumps\": ["
-  for (p = 0; p < 100; p++) {
-    printf "%s{\"name\": \"p%d\", \"header\": \"h%d\", ", (p ? "," : ""), p, p / 10
-    printf "\"stroke_ul\": 100, \"stroke_ms\": 20, "
-    if (p % 10 == 9) printf "\"chemical\": \"water\", \"flush_ul\": 450}"
-    else printf "\"chemical\": \"c%d\", \"target_ul\": 500}", p % 10 % 3
-  }
-  print "]}"
-}' > plant/skid.json
+for p in $(seq 0 99); do
+  case $p in
+    *9) echo "p$p water h$((p / 10)) 100 20 flush 450" ;;
+    *) echo "p$p c$((p % 10 % 3)) h$((p / 10)) 100 20 target 500" ;;
+  esac
+done | new_plant "c0:c1 c0:c2 c1:c2" 5000
 
 seq -f 'flush h%g' 0 9 | "$PROGRAM" run plant > out 2> log
-[ "$(grep -Ec ' 5 +500 +500  done$' out)" = 90 ] || { cat out; exit 1; }
-[ "$(grep -c ' -  standing by$' out)" = 10 ] || { cat out; exit 1; }
+[ "$(grep -Ec ' 5 +500 +500  done$' out)" = 90 ] || fail "a wrong table: $(cat out)"
+[ "$(grep -c ' -  standing by$' out)" = 10 ] || fail "a wrong table: $(cat out)"
 
 # Replays the log. Five flush strokes are acknowledged between one chemical's last entry and
 # another's start or stroke, and after the last of them all.

@@ -1,9 +1,10 @@
 #!/bin/sh
 # A typed line of 300 MB gets one reply, and the next line is read as usual.
 set -eu
+. "$(dirname "$0")/helpers.inc"
 
 mkdir plant
-cp "$(dirname "$0")/rivals.json" plant/skid.json
+cp "$project/test/rivals.json" plant/skid.json
 
 {
   head -c 300000000 /dev/zero | tr '\0' ' '

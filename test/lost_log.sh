@@ -2,17 +2,12 @@
 # The log can't be written. The operator is warned once, the doses are the same, and the run doesn't
 # exit with 0.
 set -eu
+. "$(dirname "$0")/helpers.inc"
 
-project=$(dirname "$0")/..
 warning="warning: the log can't be written"
 
-fail() {
-  echo "$1"
-  exit 1
-}
-
 # The heartbeat is slow so that a busy machine causes no restart, which would lengthen the log.
-new_plant() {
+copy_plant() {
   rm -rf plant
   mkdir plant
   sed '1s/{/{"heartbeat_ms": 5000,/' "$project/$1" > plant/skid.json
@@ -25,12 +20,16 @@ run() {
   echo "$code" > code
 }
 
-expect_loss() {
-  [ "$(cat code)" = 101 ] || fail "$1: the exit code was $(cat code)"
+expect_warning() {
   { echo "$warning"; cat table; } | diff - out || fail "$1: the output is wrong"
 }
 
-new_plant demo/skid.json
+expect_loss() {
+  [ "$(cat code)" = 101 ] || fail "$1: the exit code was $(cat code)"
+  expect_warning "$1"
+}
+
+copy_plant demo/skid.json
 run 2> log
 [ "$(cat code)" = 0 ] || fail "a whole log: the exit code was $(cat code)"
 cp out table
@@ -52,7 +51,7 @@ run_with_room() {
 
 # The limit moves by less than a line at a time, so it cuts each line short. The margin is for pids
 # and counters, which may have more digits in one run than in another.
-new_plant test/rivals.json
+copy_plant test/rivals.json
 run 2> log
 cp out table
 lines=$(wc -l < log)
@@ -66,17 +65,13 @@ run_with_room $((size + 40))
 [ "$(cat code)" = 0 ] && cmp out table || fail "a log that just fits raised a false alarm"
 
 # Nobody reads the log from here on, so after a signal its last lines are dropped.
-new_plant test/rivals.json
+copy_plant test/rivals.json
 mkfifo input pipe
 exec 3<> input 4<> pipe
 "$PROGRAM" run plant < input > out 2> pipe &
 supervisor=$!
-trap 'kill -KILL $supervisor 2> /dev/null || true' EXIT
 timeout 30 head -$((lines - 2)) <&4 > log
 dd if=/dev/zero of=pipe oflag=nonblock bs=1 2> /dev/null || true
 kill -TERM "$supervisor"
-code=0
-wait "$supervisor" || code=$?
-trap - EXIT
-echo "$code" > code
-expect_loss "lines that were dropped after a signal"
+expect_exit 101
+expect_warning "lines that were dropped after a signal"

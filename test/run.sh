@@ -1,24 +1,7 @@
 #!/bin/sh
 # Runs the built program, $PROGRAM, with real processes and signals. It starts in an empty folder.
 set -eu
-
-supervisor=
-trap '[ -z "$supervisor" ] || kill -KILL "$supervisor" 2> /dev/null' EXIT
-
-fail() {
-  echo "$1"
-  exit 1
-}
-
-# Waits up to 30 s for a file to have a line that matches.
-wait_for() {
-  tries=0
-  until grep -qs -- "$2" "$1"; do
-    tries=$((tries + 1))
-    [ "$tries" -lt 600 ] || fail "$1 never had '$2'"
-    sleep 0.05
-  done
-}
+. "$(dirname "$0")/helpers.inc"
 
 expect_state() {
   [ "$(cat "plant/pumps/$1/state")" = "$2" ] || fail "$1 is $(cat "plant/pumps/$1/state"), not $2"
@@ -27,31 +10,16 @@ expect_state() {
 # Starts a supervisor on two new pumps that clash, and waits until the acid is feeding. That has no
 # end in sight until a line to descriptor 3 lowers its target. The supervisor leads a process group.
 start_supervisor() {
-  rm -rf plant log input
-  mkdir plant
-  cat > plant/skid.json <<PLAN
-{
-  "headers": ["inlet"],
-  "chemicals": ["acid", "hypochlorite"],
-  "incompatible": [["acid", "hypochlorite"]],
-  "pumps": [
-    {"name": "acid", "chemical": "acid", "header": "inlet", "stroke_ul": 250, "stroke_ms": 20, "target_ul": 250000000},
-    {"name": "hypo", "chemical": "hypochlorite", "header": "inlet", "stroke_ul": 400, "stroke_ms": 20, "target_ul": 4000}
-  ]
-}
-PLAN
+  rm -f log input
+  new_plant acid:hypochlorite <<PUMPS
+acid acid inlet 250 20 target 250000000
+hypo hypochlorite inlet 400 20 target 4000
+PUMPS
   mkfifo input
   setsid "$PROGRAM" run plant < input > out 2> log &
   supervisor=$!
   exec 3> input
   wait_for log '"msg":"ack","pump":"acid","command":"stroke"'
-}
-
-expect_exit() {
-  code=0
-  wait "$supervisor" || code=$?
-  supervisor=
-  [ "$code" = "$1" ] || fail "expected exit code $1, but got $code: $(tail -5 log)"
 }
 
 # A driver obeys by itself, and switches its pump off when its input ends.
@@ -61,7 +29,7 @@ grep -qx 'ack stroke 1' out || fail "the stroke wasn't acknowledged"
 
 # A driver hangs in a feed. The hypochlorite waits until a fresh one has confirmed the stop.
 start_supervisor
-kill -STOP "$(sed -n 's/.*"pump":"acid","pid":\([0-9]*\).*/\1/p' log | tail -1)"
+kill -STOP "$(drivers_of acid | tail -1)"
 echo 'target acid 0' >&3
 exec 3>&-
 expect_exit 0

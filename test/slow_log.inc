@@ -1,26 +1,13 @@
-# Helpers for scripts whose log is read all the time, but slowly.
+# Helpers for scripts whose log is read all the time, but slowly. They need helpers.inc.
 
-supervisor=
-trap '[ -z "$supervisor" ] || kill -KILL "$supervisor" 2> /dev/null' EXIT
-
-fail() {
-  echo "$1"
-  exit 1
-}
-
-# Plans so many acid pumps, with so many strokes each, a hypochlorite and a flush pump.
-new_plant() {
-  rm -rf plant input pipe
-  mkdir plant
-  awk -v acids="$1" -v strokes="$2" -v heartbeat="$3" 'BEGIN {
-    printf "{\"heartbeat_ms\": %d, \"headers\": [\"h\"], ", heartbeat
-    printf "\"chemicals\": [\"acid\", \"hypo\", \"water\"], "
-    printf "\"incompatible\": [[\"acid\", \"hypo\"]], \"pumps\": ["
-    pump = "{\"name\": \"%s\", \"chemical\": \"%s\", \"header\": \"h\", "
-    pump = pump "\"stroke_ul\": 100, \"stroke_ms\": 100, \"%s\": %d}"
-    for (p = 0; p < acids; p++) printf pump ",", "acid" p, "acid", "target_ul", strokes * 100
-    printf pump "," pump "]}\n", "hypo", "hypo", "target_ul", 200, "water", "water", "flush_ul", 300
-  }' > plant/skid.json
+# new_acid_plant ACIDS STROKES HEARTBEAT_MS plans so many acid pumps, with so many strokes each, a
+# hypochlorite and a flush pump.
+new_acid_plant() {
+  {
+    seq -f "acid%g acid h 100 100 target $(($2 * 100))" 0 $(($1 - 1))
+    echo 'hypo hypo h 100 100 target 200'
+    echo 'water water h 100 100 flush 300'
+  } | new_plant acid:hypo "$3"
 }
 
 # Starts a supervisor, whose input is descriptor 3. While it runs, its log is read 4096 bytes at a
@@ -51,13 +38,4 @@ wait_until_on() {
     [ "$(date +%s%3N)" -lt "$deadline" ] || fail "after $2 s, $(count_on) pumps were on, not $1"
     sleep 0.05
   done
-}
-
-# This waits for the log's reader too.
-expect_exit() {
-  code=0
-  wait "$supervisor" || code=$?
-  supervisor=
-  wait
-  [ "$code" = "$1" ] || fail "expected exit code $1, but got $code"
 }

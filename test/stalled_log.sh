@@ -1,16 +1,9 @@
 #!/bin/sh
 # Nobody reads the log for a while, and no driver is blamed for that.
 set -eu
+. "$(dirname "$0")/helpers.inc"
 
-mkdir plant
-awk 'BEGIN {
-  printf "{\"heartbeat_ms\": 500, \"headers\": [\"h\"], \"chemicals\": [\"c\"], \"incompatible\": [], \"pumps\": ["
-  for (p = 0; p < 10; p++) {
-    printf "%s{\"name\": \"p%d\", \"chemical\": \"c\", \"header\": \"h\", ", (p ? "," : ""), p
-    printf "\"stroke_ul\": 100, \"stroke_ms\": 20, \"target_ul\": 300}"
-  }
-  print "]}"
-}' > plant/skid.json
+seq -f 'p%g c h 100 20 target 300' 0 9 | new_plant "" 500
 
 # A pipe counts as full past 60 KiB. This leaves room for the ten launches and about half of the first
 # commands, so the supervisor is held up with commands that it has chosen and not yet written.
@@ -19,8 +12,8 @@ awk 'BEGIN {
   "$PROGRAM" run plant < /dev/null 2>&1 > out
 } | { sleep 4; tr -d '\0' > log; }
 
-[ "$(grep -Ec ' 3 +300 +300  done$' out)" = 10 ] || { cat out; exit 1; }
-if grep '"msg":"restart"' log; then exit 1; fi
+[ "$(grep -Ec ' 3 +300 +300  done$' out)" = 10 ] || fail "a wrong table: $(cat out)"
+if grep '"msg":"restart"' log; then fail "a driver was blamed"; fi
 
 # With another size of pipe, the stall would come elsewhere or not at all.
 awk -F'"' '
