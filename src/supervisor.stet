@@ -1,4 +1,5 @@
-// The event loop. It runs a driver for each pump, and carries the skid's commands to them.
+// The event loop. It runs a driver for each pump, and carries the skid's commands to them. Its
+// parts hold each driver's life, the judging of hung drivers, and the operator's typed requests.
 part supervisor/drivers, supervisor/hangs, supervisor/requests
 
 import children
@@ -38,7 +39,7 @@ type Supervisor {
   drivers: children.Children<Size>,
   // A hold-up of this loop counts as one heartbeat, and no driver is judged until it's caught up.
   watch: Stopwatch,
-  // How many waits have brought nothing new since the loop may have fallen behind.
+  // Only `catch_up` uses this.
   idle_waits: Int = 0,
   // The operator's input. It's none once that has ended, or the skid is halted.
   typed: console.LineBuffer?,
@@ -109,23 +110,28 @@ pub fn run(plan: Plan, devices: Path) -> Skid {
 fn Supervisor.dose(edit self) {
   while not tasks.is_canceled() and not @skid.is_halted {
     if @typed is none and not @skid.has_work_left() and @skid.is_all_stopped() { return }
-    @act()
-    @wait()
+    @run_round()
   }
 }
 
 fn Supervisor.stop_pumps(edit self, time_allowed: Duration) {
   @halt()
   deadline = @watch.elapsed + time_allowed
-  while @watch.elapsed < deadline and not @skid.is_all_stopped() {
-    @act()
-    @wait(deadline - @watch.elapsed)
-  }
+  while @watch.elapsed < deadline and not @skid.is_all_stopped() { @run_round(deadline) }
 }
 
 fn Supervisor.halt(edit self) {
   @skid.halt()
   @typed = none
+}
+
+// The deadline is a reading of the stopwatch, past which the round won't wait.
+fn Supervisor.run_round(edit self, deadline: Duration = forever) {
+  began_at = @watch.ticked_at
+  @act()
+  time_to_act = @watch.ticked_at - began_at
+  had_news = @wait(deadline - @watch.elapsed)
+  @catch_up(time_to_act, had_news)
 }
 
 // Does all that's due. Hung drivers come first, since their pumps bear on the commands.
@@ -152,38 +158,18 @@ fn Supervisor.act(edit self) {
     any Clock.monotonic returned now { @watch.ticked_at == now }
   }
 
-  for index in 0..@links.size {
-    if @links[index].dog.fault(@watch.elapsed) is some(fault) { @kill(index, reason_for(fault)) }
-  }
-
-  for index in 0..@links.size {
-    if @links[index].launch_at is some(due) and due <= Clock.monotonic() { @launch(index) }
-  }
-
-  var asked = List<Size>()
-  for index in 0..@links.size {
-    invariant every Supervisor.send_next_command(_, sent_to) returned is_sent {
-      if is_sent { asked.has(sent_to) }
-    }
-
-    if @send_next_command(index) { asked.push(index) }
-  }
+  @kill_hung_drivers()
+  @launch_due_drivers()
+  asked = @send_commands()
 
   // Commands are only written by the next wait, so a driver's time to answer starts after all this.
-  ended_at = Clock.monotonic()
-  if ended_at - @watch.ticked_at >= slow_round { @idle_waits = 0 }
-  @watch.tick(ended_at)
-  for at, index in asked {
-    invariant every done in asked[..at] {
-      done < @links.size and @links[done].dog.asked_at == @watch.elapsed
-    }
-
-    @links[index].dog.note_command(@watch.elapsed)
-  }
+  @watch.tick(Clock.monotonic())
+  @await_answers(asked)
 }
 
-// Waits for news or for something to fall due, and takes in the news.
-fn Supervisor.wait(edit self, longest: Duration = forever) {
+// Waits for news or for something to fall due, and takes in the news. Returns whether any came
+// from the drivers.
+fn Supervisor.wait(edit self, longest: Duration) -> Bool {
   // However long it's held up, no more than one step counts against the drivers.
   claim @watch.elapsed <= (old @watch).elapsed + (old @watch).longest_step
 
@@ -198,7 +184,7 @@ fn Supervisor.wait(edit self, longest: Duration = forever) {
   })
 
   @watch.tick(Clock.monotonic())
-  if @take_news().is_empty() { @idle_waits += 1 }
+  had_news = not @take_news().is_empty()
   match take input {
     :ok(chunk) => @read_requests(chunk)
     :closed => @end_input()
@@ -209,7 +195,7 @@ fn Supervisor.wait(edit self, longest: Duration = forever) {
     :timed_out | :canceled => {}
   }
 
-  @catch_up()
+  had_news
 }
 
 fn Supervisor.time_until_due(self) -> Duration {

@@ -11,6 +11,12 @@ spec fn is_at(pump: Pump, skid: Skid, index: Int) -> Bool {
 
 fn new_reader() -> streams.LineReader { streams.LineReader.new_fail_fast(protocol.max_line_bytes) }
 
+fn Supervisor.launch_due_drivers(edit self) {
+  for index in 0..@links.size {
+    if @links[index].launch_at is some(due) and due <= Clock.monotonic() { @launch(index) }
+  }
+}
+
 fn Supervisor.launch(edit self, index: Size) {
   // Only a new process counts as a fresh driver.
   claim before Skid.attach_driver(_, attached) {
@@ -47,6 +53,24 @@ fn start_driver(device: Path, heartbeat: Duration) -> exec.StartResult {
 
   interval = exec.any_argument("{heartbeat.ms()}ms")
   exec.start("/proc/self/exe driver --heartbeat {interval} -- {exec.any_argument(device)}", options)
+}
+
+// Returns the pumps whose drivers were sent one.
+fn Supervisor.send_commands(edit self) -> List<Size> {
+  claim every Supervisor.send_next_command(_, index) returned is_sent {
+    if is_sent { result.has(index) }
+  }
+
+  var asked = List<Size>()
+  for index in 0..@links.size {
+    invariant every Supervisor.send_next_command(_, sent_to) returned is_sent {
+      if is_sent { asked.has(sent_to) }
+    }
+
+    if @send_next_command(index) { asked.push(index) }
+  }
+
+  asked
 }
 
 // Returns false if there's no command for this pump now.
