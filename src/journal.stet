@@ -3,9 +3,9 @@ import exec
 import logging
 import runtime
 import ./log_time { LogTime }
-import ./output { Replies }
 import ./protocol { Ack, Command }
 import ./pump { Pump }
+import ./replies { Replies }
 
 // A write to the log has no result, but the runtime counts the lines that weren't written whole.
 // This is a port so that a test can lose lines, which a simulated log never does.

@@ -13,8 +13,9 @@ import ./device { Device }
 import ./driver
 import ./journal
 import ./log_time { Allowance, LogTime }
-import ./output { Replies }
+import ./output
 import ./plan
+import ./replies { Backlog, Replies }
 import ./skid { Skid }
 import ./supervisor
 
@@ -113,7 +114,7 @@ fn supervise(folder: Path) -> u8 {
   grace = supervisor.shutdown_time(wanted) + 15s
   (exit_code, _) = sockets.until_signal(stop_signals, grace, () => {
     with Log = logging.JsonLogger.new(),
-        Replies = output.Backlog.new(),
+        Replies = Backlog.new(),
         LogTime = Allowance.new(stop_signals, grace) {
       (ended, _) = tasks.all(() => supervisor.run(wanted, devices), () => output.write_replies())
       is_printed = output.write_last(console.status(ended))

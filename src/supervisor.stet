@@ -8,10 +8,10 @@ import streams
 import tasks
 import ./console
 import ./journal { KillReason }
-import ./output { Replies }
 import ./plan { Plan, is_sound }
 import ./protocol
 import ./pump { Pump }
+import ./replies { Replies }
 import ./skid { Skid }
 import ./stopwatch { Stopwatch }
 import ./watchdog { Watchdog }

@@ -5,7 +5,7 @@ part of supervisor
 fn read_input(has_input: Bool) -> Stdin.read {
   claim if result is :ok(chunk) { Stdin.read returned :ok(chunk) }
 
-  if has_input and output.wait_for_room() { return Stdin.read(4096) }
+  if has_input and replies.wait_for_room() { return Stdin.read(4096) }
   _ = tasks.sleep(forever)
   :canceled
 }
