@@ -1,29 +1,11 @@
 // The log of what passes between the supervisor and its drivers.
 import exec
 import logging
-import runtime
 import ./log_time { LogTime }
+import ./losses { FailedLogWrites, Losses }
 import ./protocol { Ack, Command }
 import ./pump { Pump }
 import ./replies { Replies }
-
-// A write to the log has no result, but the runtime counts the lines that weren't written whole.
-// This is a port so that a test can lose lines, which a simulated log never does.
-pub port LostLines {
-  count() -> Int
-}
-
-default LostLines = RuntimeCount {}
-
-type RuntimeCount {}
-
-RuntimeCount is LostLines {
-  fn count(self) -> Int {
-    runtime.read(:log_lost) else panic("a native program counts them")
-  }
-}
-
-pub fn has_lost_lines() -> Bool { LostLines.count() != 0 or LogTime.has_dropped_lines() }
 
 pub fn command(pump: Pump, sent: Command) {
   write(:info, "command", pump, [("command", "{sent.name}")])
@@ -107,11 +89,19 @@ fn log(
   fields: [(LogLine, LogLine)] = [],
   numbers: [(LogLine, Int)] = [],
 ) {
-  if LogTime.admit_line() {
-    began = Clock.monotonic()
-    logging.log(level, event, fields, numbers)
-    log_time.note_line(Clock.monotonic() - began)
-  }
+  // A line counts as lost just when it's dropped, or the runtime has failed to write one.
+  claim (Losses.note_line called)
+    == (LogTime.has_time_left returned false
+      or any FailedLogWrites.count returned failures { failures != 0 })
 
-  if has_lost_lines() { Replies.warn_of_lost_log() }
+  if not LogTime.has_time_left() { return lose_line() }
+  began = Clock.monotonic()
+  logging.log(level, event, fields, numbers)
+  log_time.note_line(Clock.monotonic() - began)
+  if FailedLogWrites.count() != 0 { lose_line() }
+}
+
+fn lose_line() {
+  is_first = Losses.note_line()
+  if is_first { Replies.add("warning: the log can't be written") }
 }

@@ -11,34 +11,36 @@ const time_after_signal = 1s
 const shortest_hold_up = 100us
 
 // A signal cancels a task only at a later wait, and not at all in a shutdown. This sees it at once.
+//
+// The runtime keeps those who catch signals on a stack, and calls each entry a level. This one's
+// number is the handle for asking what it has caught, and for taking it off the stack again.
 unique type SignalWatch { level: Int } cleanup release(level)
 
-fn release(level: Int) { _ = Signals.release(level, false) }
+// With `failed`, a later exit code other than 0 would be replaced by death from the signal.
+fn release(level: Int) { _ = Signals.release(level, failed: false) }
 
-pub type Allowance { signals: SignalWatch?, used: Duration = 0s, has_dropped: Bool = false }
+pub type Allowance { signals: SignalWatch?, used: Duration = 0s }
 
-pub shared port LogTime = Allowance { signal_level, spend, admit_line, has_dropped_lines }
+pub shared port LogTime = Allowance { signal_level, spend, has_time_left }
 
-// Takes the signals and the grace period of the `sockets.until_signal` that it's made in.
+// Takes the signals and the grace period of the `sockets.until_signal` that it's made in. The
+// signals aren't muted, since that has to get them too.
 pub fn Allowance.new(signals: [unix.SignalKind], grace: Duration) -> Allowance {
-  :held(level, _) = Signals.catch(signals, false, grace.ms())
+  :held(level, _) = Signals.catch(signals, mutes: false, ms: grace.ms())
     else return Allowance { signals: none }
   Allowance { signals: SignalWatch { level } }
 }
 
 fn Allowance.signal_level(self) -> Int? { @signals?.level }
 fn Allowance.spend(edit self, time: Duration) { @used += time }
-fn Allowance.has_dropped_lines(self) -> Bool { @has_dropped }
-
-// Returns false, and counts the line as dropped, if the log's time is up.
-fn Allowance.admit_line(edit self) -> Bool {
-  if @used >= time_after_signal { @has_dropped = true }
-  not @has_dropped
-}
+fn Allowance.has_time_left(self) -> Bool { @used < time_after_signal }
 
 // Notes how long the log has just taken over a line.
 pub fn note_line(time: Duration) {
-  if time < shortest_hold_up { return }
-  level = LogTime.signal_level() else return
-  if tasks.uncanceled(forever, () => Signals.received(level, 0)) is :ok(_) { LogTime.spend(time) }
+  if time >= shortest_hold_up and has_had_signal() { LogTime.spend(time) }
+}
+
+fn has_had_signal() -> Bool {
+  level = LogTime.signal_level() else return false
+  tasks.uncanceled(forever, () => Signals.received(level, ms: 0)) is :ok(_)
 }

@@ -1,7 +1,7 @@
 // These tests lose lines of the supervisor's log.
 import exec { Script }
 import server/scenarios { HostProcess, start_command, wait, write_file }
-import ./journal { LostLines }
+import ./losses { FailedLogWrites }
 import ./main
 import ./plans { rivals }
 import ./rig { device, driver_of, events, fake_next_driver, log_warning, rivals_table, with_plant }
@@ -28,7 +28,7 @@ Gap is Outage {
   }
 }
 
-Gap is LostLines {
+Gap is FailedLogWrites {
   fn count(self) -> Int { @lost }
 }
 
@@ -42,7 +42,7 @@ LossyLog is Log {
   }
 }
 
-with scenarios, Outage, LostLines = Gap {}
+with scenarios, Outage, FailedLogWrites = Gap {}
 
 fn with_lossy_log(scene: fn()) {
   with_plant(

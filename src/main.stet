@@ -13,6 +13,7 @@ import ./device { Device }
 import ./driver
 import ./journal
 import ./log_time { Allowance, LogTime }
+import ./losses { Losses, Tally }
 import ./output
 import ./plan
 import ./replies { Backlog, Replies }
@@ -74,14 +75,14 @@ fn supervise(folder: Path) -> u8 {
 
   claim if result == 0 {
     after output.write_last returned _ {
-      journal.LostLines.count returned 0 and Allowance.has_dropped_lines returned false
+      losses.FailedLogWrites.count returned 0 and Tally.has_any returned false
     }
   }
 
   claim if result == output_lost {
     output.write_last returned false
-      or Allowance.has_dropped_lines returned true
-      or any journal.LostLines.count returned lost { lost != 0 }
+      or Tally.has_any returned true
+      or any losses.FailedLogWrites.count returned lost { lost != 0 }
   }
 
   claim if supervisor.run never called { result == 2 }
@@ -115,11 +116,12 @@ fn supervise(folder: Path) -> u8 {
   (exit_code, _) = sockets.until_signal(stop_signals, grace, () => {
     with Log = logging.JsonLogger.new(),
         Replies = Backlog.new(),
+        Losses = Tally.new(),
         LogTime = Allowance.new(stop_signals, grace) {
       (ended, _) = tasks.all(() => supervisor.run(wanted, devices), () => output.write_replies())
       is_printed = output.write_last(console.status(ended))
       code = exit_code_for(ended)
-      if code == 0 and (not is_printed or journal.has_lost_lines()) { output_lost } else { code }
+      if code == 0 and (not is_printed or losses.has_lost_anything()) { output_lost } else { code }
     }
   })
 

@@ -3,6 +3,7 @@
 import io
 import tasks
 import ./journal
+import ./losses { Losses }
 import ./replies { Replies }
 
 // Writes the replies until they've ended. After a signal, it doesn't wait for the reader past that.
@@ -22,7 +23,7 @@ pub fn write_replies() {
 fn write_until_canceled() {
   // The harm: a reply vanishes, and the run seems to have gone well.
   claim after Stdout.write_unbuffered returned outcome {
-    if outcome is :failed(_) | :malformed { Replies.lose called }
+    if outcome is :failed(_) | :malformed { Replies.discard called and Losses.note_reply called }
   }
 
   while not tasks.is_canceled() and Replies.changes().wait_until(() => Replies.has_news()) {
@@ -42,20 +43,12 @@ fn write_until_canceled() {
 }
 
 // Writes any replies that are left, and then this text. It waits for the reader, but only for a
-// moment after a signal. Returns false if this or any earlier reply wasn't written whole.
+// moment after a signal. Returns false if that write failed.
 pub fn write_last(text: Str) -> Bool {
-  claim if result {
-    write_pending returned true and Replies.has_lost_replies returned false
-  }
+  claim if result { write_pending returned true }
 
   Replies.add(text)
-  is_written = if tasks.is_canceled() {
-    tasks.uncanceled(2s, write_pending)
-  } else {
-    write_pending()
-  }
-
-  is_written and not Replies.has_lost_replies()
+  if tasks.is_canceled() { tasks.uncanceled(2s, write_pending) } else { write_pending() }
 }
 
 fn write_pending() -> Bool {
@@ -71,7 +64,7 @@ fn write_pending() -> Bool {
 }
 
 fn give_up(bytes: Size) {
-  is_first = not Replies.has_lost_replies()
-  Replies.lose(bytes)
+  Replies.discard(bytes)
+  is_first = Losses.note_reply()
   if is_first { journal.reply_lost() }
 }

@@ -6,25 +6,18 @@ const max_backlog_bytes = 1 << 20
 
 pub type Backlog {
   unwritten: List<u8> = [],
-  has_warned: Bool = false,
-  has_lost: Bool = false,
   // The output may end partway through a line, and no newline is waiting to be written.
   needs_newline: Bool = false,
   has_ended: Bool = false,
   changed: tasks.Notify,
 }
-  claim every method {
-    if old @has_lost { @has_lost }
-  }
 
 pub shared port Replies = Backlog {
   add,
-  warn_of_lost_log,
   end,
   remove,
-  lose,
+  discard,
   pending,
-  has_lost_replies,
   has_room,
   has_news,
   is_over,
@@ -37,12 +30,6 @@ fn Backlog.add(edit self, text: Str) {
   if replace(edit @needs_newline, false) { @unwritten.push('\n') }
   @unwritten.extend("{text}\n")
   @changed.wake_all()
-}
-
-// Only the first call adds the warning.
-fn Backlog.warn_of_lost_log(edit self) {
-  if not @has_warned { @add("warning: the log can't be written") }
-  @has_warned = true
 }
 
 // Says that there will be no more replies.
@@ -58,16 +45,12 @@ fn Backlog.remove(edit self, bytes: Size) {
 
 // Removes bytes whose write failed. That doesn't say how far it got, so what follows needs a
 // newline.
-fn Backlog.lose(edit self, bytes: Size) {
-  claim @has_lost
-
+fn Backlog.discard(edit self, bytes: Size) {
   @remove(bytes)
-  @has_lost = true
   if @unwritten.is_empty() { @needs_newline = true } else { @unwritten.insert(0, '\n') }
 }
 
 fn Backlog.pending(self) -> List<u8> { @unwritten }
-fn Backlog.has_lost_replies(self) -> Bool { @has_lost }
 fn Backlog.has_room(self) -> Bool { @unwritten.size < max_backlog_bytes }
 fn Backlog.has_news(self) -> Bool { @has_ended or not @unwritten.is_empty() }
 fn Backlog.is_over(self) -> Bool { @has_ended }
