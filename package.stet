@@ -4,5 +4,5 @@ stet 55 sha384:26ddffcae810c9e652173bd82c143449b901fbec22662ef3d37be99e9c436ea6b
 limits src/main.stet
   may edit args
   may run /proc/self/exe driver --heartbeat *, /proc/self/exe check *
-  only src/supervisor, src/device may use programs
-  only src/main, src/device may use files
+  only src/supervisor, src/startup may use programs
+  only src/startup, src/device may use files

@@ -3,7 +3,6 @@
 // A pump is a folder with a file named state, which holds a line such as "on 17": its switch, and
 // its stroke counter. Like a real pump, it stays as it is when its driver dies.
 import error
-import exec
 import io
 import ./protocol { Command }
 
@@ -33,34 +32,6 @@ pub fn Device.perform(self, command: Command) -> Size {
   switch = if state.is_on { "on" } else { "off" }
   io.save(@file, "{switch} {state.counter}\n")
   state.counter
-}
-
-// The name of a pump in `devices` that isn't one of `planned`, and isn't known to be off.
-pub fn find_stray(devices: Path, planned: [Text]) -> Text? {
-  // The harm: the search ends before it has come to a pump that's on.
-  claim if succeeds and result is none {
-    after io.list returned entries {
-      every entry in entries {
-        entry.stat.kind is :file or planned.has(entry.name) or is_entry_off(_, entry) returned true
-      }
-    }
-  }
-
-  entries = io.list(devices) catch io.Error { reason: :missing, .. } { return none }
-  for entry in entries {
-    if entry.stat.kind is :file or planned.has(entry.name) { continue }
-    if not is_entry_off(devices, entry) { return entry.name }
-  }
-
-  none
-}
-
-// This program may follow a link only if it's named on the command line, as a driver's is.
-fn is_entry_off(devices: Path, entry: io.Entry) -> Bool {
-  folder: Path = "{devices}/{entry.name}"
-  if entry.stat.kind is not :link { return is_off(folder) }
-  checked = exec.run("/proc/self/exe check -- {exec.any_argument(folder)}") catch _ { return false }
-  checked.status == :exited(0)
 }
 
 // A pump that can't be read may be on, and so may one that still has a driver.

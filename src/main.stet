@@ -15,9 +15,9 @@ import ./journal
 import ./log_time { Allowance, LogTime }
 import ./losses { Losses, Tally }
 import ./output
-import ./plan
 import ./replies { Backlog, Replies }
 import ./skid { Skid }
+import ./startup
 import ./supervisor
 
 // Commands, acknowledgements, targets and drivers each have one way in or out, with its own claims.
@@ -86,39 +86,22 @@ fn supervise(folder: Path) -> u8 {
   }
 
   claim if supervisor.run never called { result == 2 }
-  claim before supervisor.run { last device.find_stray returned none }
+  claim before supervisor.run { last startup.find_stray returned none }
 
   // Any other print could hold up the loop, or end the program with a code that hides a live pump.
   claim never uses Console except [output.write_replies, output.write_last]
 
-  source = io.read("{folder}/skid.json") catch e { return io.report(2, "skid: {e}") }
-  wanted = plan.parse(source) catch e { return io.report(2, "skid: skid.json: {e}") }
-  _lock = io.lock("{folder}/lock", 0s) catch e {
-    if e.reason is :busy {
-      return io.report(2, "skid: another supervisor is running this skid")
-    }
-
-    return io.report(2, "skid: {e}")
-  }
-
-  // The interlock knows only the plan's pumps, and an earlier run may have had others.
-  devices: Path = "{folder}/pumps"
-  stray = device.find_stray(devices, wanted.pumps.map(pump => copy pump.name[..])) catch e {
-    return io.report(2, "skid: {e}")
-  }
-
-  if stray is some(name) {
-    return io.report(2, "skid: the pump {name} isn't in the plan, and may still be on")
-  }
+  ready = startup.prepare(folder) catch e { return io.report(2, "skid: {e}") }
 
   // The margin is for the log's last lines, and for killed drivers to be gone.
-  grace = supervisor.shutdown_time(wanted) + 15s
+  grace = supervisor.shutdown_time(ready.plan) + 15s
   (exit_code, _) = sockets.until_signal(stop_signals, grace, () => {
     with Log = logging.JsonLogger.new(),
         Replies = Backlog.new(),
         Losses = Tally.new(),
         LogTime = Allowance.new(stop_signals, grace) {
-      (ended, _) = tasks.all(() => supervisor.run(wanted, devices), () => output.write_replies())
+      (ended, _) =
+        tasks.all(() => supervisor.run(ready.plan, ready.devices), () => output.write_replies())
       is_printed = output.write_last(console.status(ended))
       code = exit_code_for(ended)
       if code == 0 and (not is_printed or losses.has_lost_anything()) { output_lost } else { code }
