@@ -11,13 +11,15 @@ import unix
 import ./console
 import ./device { Device }
 import ./driver
+import ./exit_code
 import ./journal
 import ./log_time { Allowance, LogTime }
 import ./losses { Losses, Tally }
 import ./output
+import ./plan { is_sound }
 import ./replies { Backlog, Replies }
 import ./skid { Skid }
-import ./startup
+import ./startup { Ready }
 import ./supervisor
 
 // Commands, acknowledgements, targets and drivers each have one way in or out, with its own claims.
@@ -54,14 +56,11 @@ type Heartbeat = Duration where it > 0s
 Invocation is cli.Cli
 DriverOptions is cli.Cli { heartbeat as "--heartbeat TIME" }
 
-// The runtime's own exit code for output that couldn't be written. A lost log shares it.
-const output_lost: u8 = 101
-
 const stop_signals: List<unix.SignalKind> = [:int, :term, :hup]
 
 fn supervise(folder: Path) -> u8 {
   claim every supervisor.run returned ended {
-    result == exit_code_for(ended) or (result == output_lost and exit_code_for(ended) == 0)
+    result == exit_code.after_run(ended, true) or result == exit_code.after_run(ended, false)
   }
 
   claim if result == 0 { output.write_last returned true }
@@ -79,7 +78,7 @@ fn supervise(folder: Path) -> u8 {
     }
   }
 
-  claim if result == output_lost {
+  claim if result == 101 {
     output.write_last returned false
       or Tally.has_any returned true
       or any losses.FailedLogWrites.count returned lost { lost != 0 }
@@ -91,48 +90,43 @@ fn supervise(folder: Path) -> u8 {
   // Any other print could hold up the loop, or end the program with a code that hides a live pump.
   claim never uses Console except [output.write_replies, output.write_last]
 
-  ready = startup.prepare(folder) catch e { return io.report(2, "skid: {e}") }
+  ready = startup.prepare(folder) catch e { return io.report(exit_code.refused, "skid: {e}") }
+  run_until_signal(ready)
+}
+
+// Gives the run its ports, and has a signal cancel it.
+fn run_until_signal(ready: Ready) -> u8 {
+  proved require is_sound(ready.plan)
 
   // The margin is for the log's last lines, and for killed drivers to be gone.
   grace = supervisor.shutdown_time(ready.plan) + 15s
-  (exit_code, _) = sockets.until_signal(stop_signals, grace, () => {
+  (code, _) = sockets.until_signal(stop_signals, grace, () => {
     with Log = logging.JsonLogger.new(),
         Replies = Backlog.new(),
         Losses = Tally.new(),
         LogTime = Allowance.new(stop_signals, grace) {
-      (ended, _) =
-        tasks.all(() => supervisor.run(ready.plan, ready.devices), () => output.write_replies())
-      is_printed = output.write_last(console.status(ended))
-      code = exit_code_for(ended)
-      if code == 0 and (not is_printed or losses.has_lost_anything()) { output_lost } else { code }
+      dose_and_report(ready)
     }
   })
 
-  exit_code
+  code
 }
 
-fn exit_code_for(ended: Skid) -> u8 {
-  spec is_stopped = every pump in ended.pumps { pump.phase == :stopped }
-  claim (result == 0) == (is_stopped and ended.has_reached_targets())
-  claim (result == 1) == (is_stopped and not ended.has_reached_targets())
-  claim (result == 3) == not is_stopped
+fn dose_and_report(ready: Ready) -> u8 {
+  proved require is_sound(ready.plan)
 
-  // The harm: the operator isn't warned of a pump that was left on.
-  claim if ended.pumps.any(pump => pump.is_enabled) { result == 3 }
-
-  // The harm: a header is opened for work before its flush is finished.
-  claim if result == 0 { ended.flush_requests.is_empty() }
-
-  if not ended.is_all_stopped() { 3 } else if not ended.has_reached_targets() { 1 } else { 0 }
+  (ended, _) = tasks.all(() => supervisor.run(ready.plan, ready.devices), output.write_replies)
+  is_printed = output.write_last(console.status(ended))
+  exit_code.after_run(ended, is_all_written: is_printed and not losses.has_lost_anything())
 }
 
 fn drive(folder: Path, heartbeat: Duration) -> u8 {
-  (exit_code, _) = sockets.until_signal(stop_signals, 5s, () => {
+  (code, _) = sockets.until_signal(stop_signals, 5s, () => {
     drive_device(folder, heartbeat) catch e { return io.report(1, "skid driver: {e}") }
     0
   })
 
-  exit_code
+  code
 }
 
 fn drive_device(folder: Path, heartbeat: Duration) {
