@@ -157,7 +157,7 @@ fn state(skid: Skid, index: Size) -> Text {
       or result == "no driver, counts as feeding"
       or result == "stop unconfirmed, counts as feeding")
 
-  claim if result == "done" { not skid.pumps[index].needs_stroke() }
+  claim if result == "done" { not skid.pumps[index].has_room_for_stroke() }
   claim (result == "parked") == skid.pumps[index].is_released()
 
   // The harm: the run ends with a header that the operator takes for clean.
@@ -175,7 +175,7 @@ fn state(skid: Skid, index: Size) -> Text {
       is_unfinished = skid.flush_requests.has(pump.plan.header)
       if skid.is_halted and is_unfinished { "stopped short" } else { "standing by" }
     }
-    :stopped if not pump.needs_stroke() => "done"
+    :stopped if not pump.has_room_for_stroke() => "done"
     :stopped if skid.is_halted => "stopped short"
     :stopped if skid.waits_for_flush(index) => "waiting for a flush"
     :stopped => match skid.request_feed(index) {

@@ -55,7 +55,7 @@ type Model {
 }
 
 fn Model.is_stopped(self, place: Place) -> Bool { @skid.pumps[Int(place)].phase is :stopped }
-fn Model.is_short(self, place: Place) -> Bool { @skid.pumps[Int(place)].needs_stroke() }
+fn Model.is_short(self, place: Place) -> Bool { @skid.pumps[Int(place)].has_room_for_stroke() }
 fn Model.has_work(self, place: Place) -> Bool { @is_short(place) and not @parked.has(place) }
 
 // Its driver has been ended, so there's none to lose.

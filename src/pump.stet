@@ -70,14 +70,15 @@ pub fn Pump.dosed_ul(self) -> i128 {
   i128(@strokes) * i128(@plan.stroke_ul)
 }
 
-// Whether another whole stroke fits within the target.
-pub fn Pump.needs_stroke(self) -> Bool {
+// Whether another whole stroke fits within the target, even if the pump is parked and won't make
+// it.
+pub fn Pump.has_room_for_stroke(self) -> Bool {
   claim result == ((@strokes + 1) * @plan.stroke_ul <= @target_ul)
 
   @dosed_ul() + i128(@plan.stroke_ul) <= i128(@target_ul)
 }
 
-pub fn Pump.wants_to_feed(self) -> Bool { not @is_parked and @needs_stroke() }
+pub fn Pump.wants_to_feed(self) -> Bool { not @is_parked and @has_room_for_stroke() }
 
 // A parked pump needs its driver only until its stop is confirmed.
 pub fn Pump.is_released(self) -> Bool {

@@ -29,11 +29,11 @@ fn stroking_pump() -> Pump {
 
 test "only the acknowledged strokes of this run are counted, and none may pass the target" {
   var pump = stroking_pump()
-  expect pump.dosed_ul() == 250 and pump.needs_stroke()
+  expect pump.dosed_ul() == 250 and pump.has_room_for_stroke()
   expect pump.acknowledge(Ack { command: :stroke, counter: 42 })
-  expect pump.dosed_ul() == 500 and not pump.needs_stroke()
+  expect pump.dosed_ul() == 500 and not pump.has_room_for_stroke()
   pump.set_target(750)
-  expect pump.needs_stroke()
+  expect pump.has_room_for_stroke()
 }
 
 test "a pump counts as feeding until a fresh driver confirms the stop" {
@@ -69,5 +69,5 @@ test "the largest dose is exact" {
   pump.exchange(:stop, 0)
   pump.exchange(:start, Size.largest())
   expect pump.dosed_ul() == i128(Size.largest()) * i128(Size.largest())
-  expect not pump.needs_stroke()
+  expect not pump.has_room_for_stroke()
 }

@@ -551,5 +551,5 @@ pub fn Skid.has_reached_targets(self) -> Bool {
       pump.target_ul - pump.strokes * pump.plan.stroke_ul < pump.plan.stroke_ul
     })
 
-  @flush_requests.is_empty() and @pumps.all(pump => not pump.needs_stroke())
+  @flush_requests.is_empty() and @pumps.all(pump => not pump.has_room_for_stroke())
 }
