@@ -4,7 +4,7 @@ import ./skid { Skid }
 
 pub type Request =
   | target(pump: Size, microlitres: Size)
-  | flush(pump: Size)
+  | flush(header: Text)
   | park(pump: Size)
   | status
   | quit
@@ -85,11 +85,10 @@ pub fn parse(line: [u8], skid: Skid) -> Request? {
       and number == microlitres
   }
 
-  claim if succeeds and result is some(:flush(index)) {
-    index < skid.pumps.size
-      and line.words().list() is ["flush", name]
-      and skid.pumps[index].plan.header.bytes == name
-      and skid.pumps[index].plan.flush_ul is not none
+  claim if succeeds and result is some(:flush(header)) {
+    line.words().list() is ["flush", name] and header.bytes == name and any pump in skid.pumps {
+      pump.plan.header == header and pump.plan.flush_ul is not none
+    }
   }
 
   claim if succeeds and result is some(:park(index)) {
@@ -107,7 +106,7 @@ pub fn parse(line: [u8], skid: Skid) -> Request? {
     ["flush", name] => {
       if not skid.headers.any(header => header.bytes == name) { fail Mistake.unknown_header }
       index = pumps.find_where(pump => pump.plan.is_flush_pump() and pump.plan.header.bytes == name)
-      :flush(index else fail Mistake.no_flush_pump)
+      :flush(pumps[index else fail Mistake.no_flush_pump].plan.header)
     }
     ["park", name] => {
       index = find_pump(skid, name)

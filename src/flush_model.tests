@@ -186,7 +186,7 @@ test "the skid flushes just as the model does, and always finishes" (steps: Step
         model.skid.set_target(Int(place), (model.skid.pumps[Int(place)].strokes + more) * 10)
       }
       :flush(place) => {
-        model.skid.request_flush(Int(flush_pump(place.header)))
+        model.skid.request_flush(place.header)
         model.requests.add(place.header)
       }
       :park(place) => if place.flush_strokes == 0 {

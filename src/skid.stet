@@ -499,29 +499,30 @@ pub fn Skid.park(edit self, index: Size) {
   @end_flush_if_clean(index)
 }
 
-// Asks for this flush pump's header to be left clean.
-pub fn Skid.request_flush(edit self, index: Size) {
-  require index < @pumps.size
-  spec header = (old @pumps)[index].plan.header
+// Asks for this header, which has a flush pump, to be left clean.
+pub fn Skid.request_flush(edit self, header: Str) {
   claim identical(@pumps, old @pumps)
   claim @flush_requests.has(header) == not (is_dosed(self, header) and is_traceless(self, header))
   claim every name: Text {
     if name != header { @flush_requests.has(name) == (old @flush_requests).has(name) }
   }
 
-  @flush_requests.add(@pumps[index].plan.header)
-  @end_flush_if_clean(index)
+  @flush_requests.add(header)
+  if @is_left_clean(header) { @flush_requests.swap_remove(header) }
 }
 
 // A header can be without traces between two feeds, and that doesn't end its typed flush.
+fn Skid.is_left_clean(self, header: Str) -> Bool {
+  @has_finished_dosing(header) and not @has_trace(header)
+}
+
+// Call this after a change to this pump, which may have finished its header's typed flush.
 fn Skid.end_flush_if_clean(edit self, index: Size) {
   require index < @pumps.size
   claim ends_finished_flush(old self, self, index) and identical(@pumps, old @pumps)
 
   header = @pumps[index].plan.header
-  if @flush_requests.has(header) and @has_finished_dosing(header) and not @has_trace(header) {
-    @flush_requests.swap_remove(header)
-  }
+  if @flush_requests.has(header) and @is_left_clean(header) { @flush_requests.swap_remove(header) }
 }
 
 pub fn Skid.halt(edit self) {

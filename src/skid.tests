@@ -205,7 +205,7 @@ test "a halt stops a flush" {
 
 test "a typed flush outlasts a header that's clean between feeds, unless those are called off" {
   var skid = flushing_skid()
-  skid.request_flush(water)
+  skid.request_flush("inlet")
   skid.finish_flush(3)
   skid.set_target(acid, 0)
   expect skid.flush_requests.has("inlet")
@@ -216,7 +216,7 @@ test "a typed flush outlasts a header that's clean between feeds, unless those a
 test "a typed flush pauses for a lost driver, and a stroke that's answered in a shutdown ends it" {
   var skid = flushing_skid()
   for index in [acid, hypo] { skid.set_target(index, 0) }
-  skid.request_flush(water)
+  skid.request_flush("inlet")
   skid.exchange(water, :stroke)
   skid.lose_driver(acid)
   skid.exchange(water, :stop)
@@ -274,7 +274,7 @@ test "a flush stops once the feeds that waited for it are parked" {
 
 test "parking ends a typed flush that was waiting only for those pumps' targets" {
   var skid = flushing_skid()
-  skid.request_flush(water)
+  skid.request_flush("inlet")
   skid.finish_flush(3)
   skid.park(acid)
   expect skid.flush_requests.has("inlet")

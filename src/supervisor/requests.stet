@@ -43,7 +43,7 @@ fn Supervisor.obey(edit self, line: [u8]) {
     console.parse returned some(:target(index, target_ul))
   }
 
-  claim before Skid.request_flush(_, index) { console.parse returned some(:flush(index)) }
+  claim before Skid.request_flush(_, header) { console.parse returned some(:flush(header)) }
   claim before Skid.park(_, index) { console.parse returned some(:park(index)) }
 
   // The harm: the operator is told `ok`, and the pump is still in the run.
@@ -71,8 +71,8 @@ fn Supervisor.obey(edit self, line: [u8]) {
   match request else return {
     :quit => @halt()
     :status => Replies.add(console.status(@skid))
-    :flush(index) => {
-      @skid.request_flush(index)
+    :flush(header) => {
+      @skid.request_flush(header)
       Replies.add("ok")
     }
     :park(index) => {
