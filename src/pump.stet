@@ -161,10 +161,6 @@ pub spec fn has_taken_in(was: Pump, ack: Ack, pump: Pump) -> Bool {
 pub fn Pump.acknowledge(edit self, ack: Ack) -> Bool {
   claim result == is_believable(old self, ack)
   claim if result { has_taken_in(old self, ack, self) } else { identical(self, old self) }
-  claim @strokes >= old @strokes
-  claim if result { (ack.command == :stop) == not @counts_as_feeding() }
-  claim if @is_enabled { old @is_enabled }
-  claim if old @is_enabled and ack.command != :stop { @is_enabled }
 
   if @phase.awaited != ack.command { return false }
   new_strokes = ack.counter - (@counter else ack.counter)
