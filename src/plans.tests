@@ -24,7 +24,7 @@ PumpEntry is Json { null_is_none = false }
 TestPlan is Json { null_is_none = false }
 
 pub const demo_json: Str = embed "../demo/skid.json"
-pub const flushed_json: Str = embed "../test/flushed.json"
+pub const flushed_json: Str = embed "../demo/flush/skid.json"
 const rivals_json: Str = embed "../test/rivals.json"
 
 pub const demo = read_plan(demo_json)
