@@ -63,10 +63,6 @@ fn Supervisor.send_commands(edit self) -> List<Size> {
 
   var asked = List<Size>()
   for index in 0..@links.size {
-    invariant every Supervisor.send_next_command(_, sent_to) returned is_sent {
-      if is_sent { asked.has(sent_to) }
-    }
-
     if @send_next_command(index) { asked.push(index) }
   }
 

@@ -14,13 +14,7 @@ fn Supervisor.await_answers(edit self, asked: [Size]) {
     index < @links.size and @links[index].dog.asked_at == @watch.elapsed
   }
 
-  for at, index in asked {
-    invariant every done in asked[..at] {
-      done < @links.size and @links[done].dog.asked_at == @watch.elapsed
-    }
-
-    @links[index].dog.note_command(@watch.elapsed)
-  }
+  for index in asked { @links[index].dog.note_command(@watch.elapsed) }
 }
 
 fn Supervisor.kill_hung_drivers(edit self) {
