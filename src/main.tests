@@ -25,6 +25,47 @@ test "quit or a signal stops every feed, and starts no other" {
   })
 }
 
+table QuitAtOnce  | acid_ul: Int? | hypo_ul: Int? | hypo_state: Str | exit_code: Int {
+  no_targets      | none          | none          | "done"          | 0
+  no_stroke_fits  | 249           | 399           | "done"          | 0
+  one_stroke_fits | 249           | 400           | "stopped short" | 1
+}
+
+test "a run that's quit with its log whole exits with 0, unless another stroke would have fitted" {
+  run = each(QuitAtOnce.all)
+  plan = rivals
+    .with_pump("acid", pump => pump.target_ul = run.acid_ul)
+    .with_pump("hypo", pump => pump.target_ul = run.hypo_ul)
+  acid_ul = "{run.acid_ul else 0}".pad_start(3)
+  hypo_ul = "{run.hypo_ul else 0}".pad_start(3)
+  with_plant(plan, () => {
+    result = run_command("run plant", input: "quit\n")
+    expect result.exit_code == run.exit_code
+    expect result.stdout == """
+      pump  header  chemical      strokes  dosed_ul  target_ul  state
+      acid  inlet   acid                0         0        {acid_ul}  done
+      hypo  inlet   hypochlorite        0         0        {hypo_ul}  {run.hypo_state}
+
+      """
+  })
+}
+
+test "a run that's quit with its targets lowered to 0 exits with 0, even if a pump was left on" {
+  with_plant(rivals, () => {
+    write_file("plant/pumps/hypo/state", "on 3\n")
+    result = run_command("run plant", input: "target acid 0\ntarget hypo 0\nquit\n")
+    expect result.exit_code == 0 and device("hypo") == "off 3"
+    expect result.stdout == """
+      ok
+      ok
+      pump  header  chemical      strokes  dosed_ul  target_ul  state
+      acid  inlet   acid                0         0          0  done
+      hypo  inlet   hypochlorite        0         0          0  done
+
+      """
+  })
+}
+
 test "a shutdown replaces a hung driver to get its pump stopped" {
   with_plant(demo, () => {
     skid = start_command("run plant")
