@@ -10,21 +10,24 @@ new_acid_plant() {
   } | new_plant acid:hypo "$3"
 }
 
-# Starts a supervisor, whose input is descriptor 3. While it runs, its log is read 4096 bytes at a
-# time, with a pause of so many seconds after each.
+# While the supervisor runs, copies its log 4096 bytes at a time, with a pause of so many seconds
+# after each.
+read_slowly() {
+  while kill -0 "$supervisor" 2> /dev/null; do
+    dd bs=4096 count=1 2> /dev/null
+    sleep "$1"
+  done
+  cat
+}
+
+# Starts a supervisor, whose input is descriptor 3, and whose log is read slowly with that pause.
 start_supervisor() {
   mkfifo input pipe
   : > log
   "$PROGRAM" run plant < input > out 2> pipe &
   supervisor=$!
   exec 3> input
-  {
-    while kill -0 "$supervisor" 2> /dev/null; do
-      dd bs=4096 count=1 2> /dev/null
-      sleep "$1"
-    done
-    cat
-  } < pipe >> log 3>&- &
+  read_slowly "$1" < pipe >> log 3>&- &
 }
 
 count_on() {
