@@ -77,6 +77,8 @@ fn write(
   details: [(LogLine, LogLine)] = [],
   numbers: [(LogLine, Int)] = [],
 ) {
+  claim log(level, event, _, numbers) called
+
   var fields: List<(LogLine, LogLine)> = [("pump", "{pump.plan.name}")]
   fields.extend(details)
   log(level, event, fields, numbers)
@@ -93,6 +95,9 @@ fn log(
   claim (Losses.note_line called)
     == (LogTime.has_time_left returned false
       or any FailedLogWrites.count returned failures { failures != 0 })
+
+  // The harm: a line is left out for some other reason, and nobody knows.
+  claim logging.log(level, event, fields, numbers) called or Losses.note_line called
 
   if not LogTime.has_time_left() { return lose_line() }
   began = Clock.monotonic()

@@ -5,16 +5,25 @@ import runtime
 pub type Tally { has_lost_line: Bool = false, has_lost_reply: Bool = false }
   // No loss is forgotten.
   claim every method {
-    (if old @has_lost_line { @has_lost_line }) and if old @has_lost_reply { @has_lost_reply }
+    (if old @has_lost_line { @has_lost_line })
+      and (if old @has_lost_reply { @has_lost_reply })
+      and if (old self).has_any() { @has_any() }
   }
 
 pub shared port Losses = Tally { note_line, note_reply, has_any }
 
-pub fn Tally.new() -> Tally { Tally {} }
+pub fn Tally.new() -> Tally {
+  claim not result.has_any()
+
+  Tally {}
+}
 
 // Returns true if it's the run's first lost line.
 fn Tally.note_line(edit self) -> Bool {
   claim @has_lost_line and result == not old @has_lost_line
+
+  // The harm: the line is noted, and the run still seems to have lost nothing.
+  claim @has_any()
 
   not replace(edit @has_lost_line, true)
 }
@@ -22,6 +31,7 @@ fn Tally.note_line(edit self) -> Bool {
 // Returns true if it's the run's first lost reply.
 fn Tally.note_reply(edit self) -> Bool {
   claim @has_lost_reply and result == not old @has_lost_reply
+  claim @has_any()
 
   not replace(edit @has_lost_reply, true)
 }

@@ -78,6 +78,9 @@ fn supervise(folder: Path) -> u8 {
     }
   }
 
+  // The harm: a loss is noted in one tally, and another is asked.
+  claim Tally.new.calls.size <= 1
+
   claim if result == 101 {
     output.write_last returned false
       or Tally.has_any returned true
@@ -114,6 +117,9 @@ fn run_until_signal(ready: Ready) -> u8 {
 
 fn dose_and_report(ready: Ready) -> u8 {
   proved require is_sound(ready.plan)
+
+  // It's the run's own tally that's asked.
+  claim if result == 0 { Losses.has_any returned false }
 
   (ended, _) = tasks.all(() => supervisor.run(ready.plan, ready.devices), output.write_replies)
   is_printed = output.write_last(console.status(ended))
