@@ -1,10 +1,13 @@
 // These tests have the supervisor's log read all the time, but slowly.
+import exec { Script, ScriptStep }
 import net { Net }
 import sim
-import server/scenarios { becomes_true, start_command, wait }
+import server/scenarios { HostProcess, start_command, wait }
 import ./main
-import ./plans { PumpEntry, TestPlan, demo, dosing }
-import ./rig { demo_pumps, device, driver_of, events, events_of, log_warning, with_plant }
+import ./plans { PumpEntry, TestPlan, demo, dosing, flushed }
+import ./rig {
+  demo_pumps, device, driver_of, events, events_of, fake_next_driver, log_warning, with_plant,
+}
 
 // How long the log takes over each line.
 port Pace {
@@ -103,6 +106,106 @@ test "a log that keeps up loses nothing after a signal, however long the shutdow
     expect skid.wait_for_exit(1m) == 1 and skid.stdout().starts_with("pump ")
     expect events_of("acid", skid.stderr()).last_items(6).join(", ")
       == "kill, exit, restart, command stop, ack stop, kill"
+  })
+}
+
+// What a signal finds under way in a run that has reached its targets.
+type UnderWay = nothing | quitting | finishing | restart | parking | last_flush_stroke
+
+// All that the log is owed from then on. Between them, these have each kind of entry that a
+// shutdown can log on its way to exit code 0.
+fn UnderWay.entries(self) -> List<Text> {
+  match self {
+    :nothing | :quitting | :finishing => ["acid kill", "hypo kill", "water kill"]
+    :restart => [
+      "water restart",
+      "water command stop",
+      "water complaint",
+      "water ignored",
+      "water kill",
+      "water exit",
+      "water restart",
+      "water command stop",
+      "water ack stop",
+      "acid kill",
+      "hypo kill",
+      "water kill",
+    ]
+    :parking => [
+      "acid restart",
+      "acid command stop",
+      "acid ack stop",
+      "acid kill",
+      "acid parked",
+      "hypo kill",
+      "water kill",
+    ]
+    :last_flush_stroke => [
+      "water ack stroke",
+      "water flushed",
+      "water command stop",
+      "water ack stop",
+      "acid kill",
+      "hypo kill",
+      "water kill",
+    ]
+  }
+}
+
+// Brings the run to just before the first of those entries.
+fn UnderWay.prepare(self, skid: HostProcess) {
+  match self {
+    :nothing | :quitting | :finishing => {}
+    :restart => {
+      steps: List<ScriptStep> = [
+        :read_until("stop\n"),
+        :stderr("jammed\n"),
+        :sleep(10ms),
+        :stdout("what?\n"),
+        :sleep(1h),
+      ]
+      fake_next_driver("water", Script { steps })
+      driver_of("water", skid).signal(:kill)
+    }
+    :parking => {
+      driver_of("acid", skid).signal(:kill)
+      wait(10ms)
+      skid.type_text("park acid\n")
+    }
+    :last_flush_stroke => {
+      // This is the run's third flush of three strokes, so the ninth is its last.
+      skid.type_text("flush inlet\n")
+      while not skid.stderr().contains(`"strokes":8`) { wait(10ms) }
+      driver_of("water", skid).signal(:stop)
+    }
+  }
+
+  wait(200ms)
+}
+
+test "wherever the log's time runs out after a signal, a run exits with 0 just if its log is whole" {
+  set_time_limit(120s)
+  under_way = each(UnderWay.all)
+  owed = under_way.entries()
+  lines_in_time = each(1..=owed.size)
+  with_paced_log(flushed, () => {
+    skid = start_command("run plant")
+    wait(5s)
+    under_way.prepare(skid)
+    (printed, logged) = (skid.stdout(), skid.stderr())
+
+    Pace.set(1s / lines_in_time + 1ms)
+    if under_way is :quitting { skid.type_text("quit\n") }
+    if under_way is :finishing { skid.close_input() }
+    wait(10ms)
+    skid.signal(each(:int, :term, :hup))
+    if under_way is :last_flush_stroke { driver_of("water", skid).signal(:cont) }
+
+    is_whole = lines_in_time == owed.size
+    expect skid.wait_for_exit(1m) == if is_whole { 0 } else { 101 }
+    expect events(skid.stderr()[logged.size..]) == owed[..lines_in_time]
+    expect skid.stdout()[printed.size..]
+      .starts_with(if is_whole { "pump " } else { log_warning + "pump " })
   })
 }
 
