@@ -90,7 +90,7 @@ These rules are proved of the supervisor's record of the pumps, and of the comma
 - **Parking and quitting hold.** No pump is told to start or stroke once it's parked, or once a shutdown has begun. Neither the table nor the log says `parked` before that pump's stop is confirmed.
 - **Drivers get the right commands.** Each is sent exactly those that were chosen for its pump, and every recorded acknowledgement came from that pump's driver. Each round of the loop kills the drivers that count as hung before it sends any command.
 - **Bad input is refused.** A plan that uses an unlisted header or chemical, repeats a pump or has an unfit flush pump isn't run. A run starts only if every pump that was found outside its plan was judged to be off. Only a whole typed line of at most 1024 bytes is obeyed.
-- **The exit code is honest.** It's 0, 1 or 3 as the table above says. It's 0 only if the last table was written, and no reply or line of the log was counted as lost.
+- **The exit code is honest.** It's 0, 1 or 3 as the table above says. It's 0 only if the last table was written, and after that the run's tally showed no lost reply or line, and the runtime reported no failed write to the log. A line that's dropped after a signal is put in the tally, which shows a loss from then on.
 
 The proofs take a driver's word for what its pump did. **A counter that jumps forward is believed, so a pump can be `done` without its dose.** They also cover only the calls that return, so they don't show that a run ever finishes, or never panics. That a pump has only one driver, and that its position is in range, are checked as the program runs. `stet prove --list-claims` lists every claim.
 
@@ -101,6 +101,7 @@ Everything else is only tested, including:
 - The plan's JSON is read correctly, and the pumps outside the plan are found and judged correctly.
 - The drivers, their protocol (src/protocol.stet) and the simulated pumps work as described.
 - The table's figures and the log's entries are right and are written, and a loss of either is noticed.
+- A whole run that loses a line of its log doesn't exit with 0. The steps above are proved one by one, but not that they join up.
 - A slow log gets no driver killed, and doesn't keep a signal from stopping the pumps.
 
 `stet test --scripts` runs the tests. Most of those in src/ run the whole program on a simulated machine, with hung and killed drivers, crashes, failing disks and slow logs. They try many of the possible faults, but not all. One compares the flushing with a separate model's. The scripts in test/ use real processes and signals, with up to about 100 pumps. slow/slow_log_run.sh has 500, and is run by hand.
