@@ -27,7 +27,9 @@ start_supervisor() {
   "$PROGRAM" run plant < input > out 2> pipe &
   supervisor=$!
   exec 3> input
-  read_slowly "$1" < pipe >> log 3>&- &
+
+  # A bare call would keep a copy of descriptor 3, and the input could never end.
+  (read_slowly "$1") < pipe >> log 3>&- &
 }
 
 count_on() {
